@@ -1,0 +1,17 @@
+# Notes
+
+## Open questions about the spec
+- **Keys "of any type".** A key has to be found again, so it may be of any type that can be a Map's
+  key. That leaves out floats.
+- **Inserting under a key that's in use.** The spec doesn't say. The key moves to the new position,
+  and one change reports the net effect.
+
+## Rules that must always hold
+1. After any edits, the hull is the one that I'd get by building it from scratch.
+2. No corner lies on the line between its neighbors, and none is listed twice.
+3. A position stays until its last key is removed.
+4. Applying an edit's reported change to the previous hull gives exactly the new one.
+5. Every answer is exact, for any coordinates that an Int can hold. Nothing overflows or rounds.
+6. The farthest point, a line's crossing and a point's tangents are those that I'd find by looking
+   at every point.
+7. An edit or a query stays fast however many points there are, and in whatever order they came.
