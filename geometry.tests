@@ -1,0 +1,21 @@
+const low = Int.min_value()
+const high = Int.max_value()
+
+fn at(x: Int, y: Int) -> Point { Point { x, y } }
+fn arrow(x0: Int, y0: Int, x1: Int, y1: Int) -> Arrow { Arrow { from: at(x0, y0), to: at(x1, y1) } }
+
+test "a point is to the left of a line, to its right or on it" {
+  east = arrow(0, 0, 4, 0)
+  expect east.side_of(at(9, 1)) == 1
+  expect east.side_of(at(-9, -1)) == -1
+  expect east.side_of(at(9, 0)) == 0
+}
+
+test "the longest line tells apart points that are one step from it" {
+  diagonal = arrow(low, low, high, high)
+  expect diagonal.side_of(at(high - 1, high)) == 1
+  expect diagonal.side_of(at(high, high - 1)) == -1
+  expect diagonal.side_of(at(7, 7)) == 0
+}
+
+test "points are ordered by x, and then by y" { expect at(0, 9) < at(1, 0) and at(1, 0) < at(1, 1) }
