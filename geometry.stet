@@ -49,6 +49,36 @@ pub fn Arrow.side_of(self, point: Point) -> Int {
   turn(self, Arrow { from: @from, to: point })
 }
 
+// Whether the lines u and v meet at or before `mark`, in the order of points. v has to point to the
+// left of u.
+pub fn meet_by(u: Arrow, v: Arrow, mark: Point) -> Bool {
+  tested claim result == meeting_is_by(u, v, mark)
+
+  to_v = Arrow { from: u.from, to: v.from }
+  to_mark = Arrow { from: u.from, to: mark }
+  if u.offset() is some(a)
+      and v.offset() is some(b)
+      and to_v.offset() is some(c)
+      and to_mark.offset() is some(d) {
+    return a.times(c.cross(b)) <= d.times(a.cross(b))
+  }
+
+  part = big_cross(to_v, v)
+  whole = big_cross(u, v)
+  by_x = u.big_width().mul(part).compare(to_mark.big_width().mul(whole))
+  by_y = u.big_height().mul(part).compare(to_mark.big_height().mul(whole))
+  by_x < 0 or (by_x == 0 and by_y <= 0)
+}
+
+// The lines meet part / whole of the way along u.
+pub spec fn meeting_is_by(u: Arrow, v: Arrow, mark: Point) -> Bool {
+  part = cross(Arrow { from: u.from, to: v.from }, v)
+  whole = cross(u, v)
+  past_x = (u.to.x - u.from.x) * part - (mark.x - u.from.x) * whole
+  past_y = (u.to.y - u.from.y) * part - (mark.y - u.from.y) * whole
+  past_x < 0 or (past_x == 0 and past_y <= 0)
+}
+
 // How far an arrow goes, if that fits in Ints. It does unless the arrow spans half of all the
 // coordinates that there are, so big integers are seldom needed.
 data Offset { x: Int, y: Int }
@@ -58,6 +88,25 @@ fn Arrow.offset(self) -> Offset? {
 }
 
 fn Offset.cross(self, other: Offset) -> i128 { i128(@x) * other.y - i128(@y) * other.x }
+
+fn Offset.times(self, factor: i128) -> (Wide, Wide) { (product(@x, factor), product(@y, factor)) }
+
+// An integer of 192 bits, whose value is high * 2^64 + low.
+data Wide { high: i128, low: u64 }
+
+Wide is Ordered
+
+const word: i128 = 1 << 64
+
+fn product(a: Int, b: i128) -> Wide {
+  claim result.high * word + result.low == a * b
+
+  lower_half = a * b.floor_mod(word)
+  Wide {
+    high: a * b.floor_div(word) + lower_half.floor_div(word),
+    low: u64(lower_half.floor_mod(word)),
+  }
+}
 
 fn big_cross(u: Arrow, v: Arrow) -> Integer {
   claim result.value() == cross(u, v)

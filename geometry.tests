@@ -19,3 +19,13 @@ test "the longest line tells apart points that are one step from it" {
 }
 
 test "points are ordered by x, and then by y" { expect at(0, 9) < at(1, 0) and at(1, 0) < at(1, 1) }
+
+// Each scale takes the same figure through larger numbers, and the last needs big integers.
+test "two lines meet before, at or after a mark" {
+  scale = each(1, 1 << 40, 1 << 60, (1 << 62) - 1)
+  falling = arrow(-2 * scale, 2 * scale, -scale, scale)
+  rising = arrow(scale, scale, 2 * scale, 2 * scale)
+  expect meet_by(falling, rising, at(0, 0))
+  expect meet_by(falling, rising, at(0, 1)) and meet_by(falling, rising, at(1, -5))
+  expect not meet_by(falling, rising, at(0, -1)) and not meet_by(falling, rising, at(-1, 5))
+}
