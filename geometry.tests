@@ -1,8 +1,7 @@
+import ./samples { arrow, at }
+
 const low = Int.min_value()
 const high = Int.max_value()
-
-fn at(x: Int, y: Int) -> Point { Point { x, y } }
-fn arrow(x0: Int, y0: Int, x1: Int, y1: Int) -> Arrow { Arrow { from: at(x0, y0), to: at(x1, y1) } }
 
 test "a point is to the left of a line, to its right or on it" {
   east = arrow(0, 0, 4, 0)

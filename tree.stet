@@ -1,0 +1,171 @@
+// A balanced tree of distinct points, whose branches remember the bridges that join their
+// children's hulls (Overmars and van Leeuwen, 1981).
+//
+// No hull is stored. A branch's chain is the start of one child's chain, then the bridge, and then
+// the end of the other child's chain.
+
+import ./geometry { Arrow, Point, meet_by }
+
+// A hull's boundary runs counterclockwise: along the lower chain from its least point to its
+// greatest, and back along the upper chain. Each is the other turned by half a circle, so the same
+// code serves both.
+pub type Chain = lower | upper
+
+// Whether a comes before b in the direction that this chain runs.
+pub fn Chain.precedes(self, a: Point, b: Point) -> Bool {
+  match self {
+    :lower => a < b
+    :upper => b < a
+  }
+}
+
+// An AVL tree with its points in the leaves, in order.
+pub type Tree = leaf(Point) | branch(Branch)
+
+pub type Branch {
+  left: Tree,
+  right: Tree,
+  split: Point,  // The points up to this one are on the left. It needn't be in the tree itself.
+  height: Int,
+  lower: Arrow,
+  upper: Arrow,
+}
+
+// The child whose points the chain reaches first.
+pub fn Branch.first(self, chain: Chain) -> read Tree {
+  if chain == :lower { @left } else { @right }
+}
+
+pub fn Branch.second(self, chain: Chain) -> read Tree {
+  if chain == :lower { @right } else { @left }
+}
+
+// The edge of this branch's chain that leads from the first child to the second.
+pub fn Branch.bridge(self, chain: Chain) -> Arrow {
+  if chain == :lower { @lower } else { @upper }
+}
+
+fn Tree.height(self) -> Int {
+  match self {
+    :leaf(_) => 0
+    :branch(branch) => branch.height
+  }
+}
+
+// Adds a point that isn't in the tree.
+pub fn Tree.insert(edit self, point: Point) {
+  match edit self {
+    :leaf(other) => {
+      (low, high) = if point < other { (point, other) } else { (other, point) }
+      self = joined(:leaf(low), low, :leaf(high))
+    }
+    :branch(branch) => {
+      if point <= branch.split { branch.left.insert(point) } else { branch.right.insert(point) }
+
+      // A bridge stands if the new point is on its inner side, as most are.
+      if branch.lower.side_of(point) <= 0 { branch.repair(:lower) }
+      if branch.upper.side_of(point) <= 0 { branch.repair(:upper) }
+      @rebalance()
+    }
+  }
+}
+
+fn joined(take left: Tree, split: Point, take right: Tree) -> Tree {
+  lower = find_bridge(:lower, left, split, right)
+  upper = find_bridge(:upper, right, split, left)
+  height = max(left.height(), right.height()) + 1
+  :branch(Branch { left, right, split, height, lower, upper })
+}
+
+fn Branch.repair(edit self, chain: Chain) {
+  match chain {
+    :lower => @lower = find_bridge(:lower, @left, @split, @right)
+    :upper => @upper = find_bridge(:upper, @right, @split, @left)
+  }
+}
+
+// Restores the height and the balance, after a child has grown or shrunk by a level.
+fn Tree.rebalance(edit self) {
+  :branch(branch) = edit self else return
+  lean = branch.right.height() - branch.left.height()
+  if lean.abs() <= 1 {
+    branch.height = max(branch.left.height(), branch.right.height()) + 1
+    return
+  }
+
+  placeholder = Tree.leaf(branch.split)
+  Branch { left, right, split, .. } = opened(replace(edit self, placeholder))
+  self = if lean > 0 { rotated_left(left, split, right) } else { rotated_right(left, split, right) }
+}
+
+// Joins two trees, of which the right one is two levels taller.
+fn rotated_left(take left: Tree, split: Point, take right: Tree) -> Tree {
+  tall = opened(right)
+  if tall.left.height() <= tall.right.height() {
+    return joined(joined(left, split, take tall.left), tall.split, take tall.right)
+  }
+
+  inner = opened(take tall.left)
+  joined(
+    joined(left, split, take inner.left),
+    inner.split,
+    joined(take inner.right, tall.split, take tall.right),
+  )
+}
+
+// Joins two trees, of which the left one is two levels taller.
+fn rotated_right(take left: Tree, split: Point, take right: Tree) -> Tree {
+  tall = opened(left)
+  if tall.right.height() <= tall.left.height() {
+    return joined(take tall.left, tall.split, joined(take tall.right, split, right))
+  }
+
+  inner = opened(take tall.right)
+  joined(
+    joined(take tall.left, tall.split, take inner.left),
+    inner.split,
+    joined(take inner.right, split, right),
+  )
+}
+
+fn opened(take tree: Tree) -> Branch {
+  :branch(branch) = take tree else panic("a tree that's taller than another is a branch")
+  branch
+}
+
+// Finds the edge of the chain that leads from a point of `first` to a point of `second`, which lie
+// on either side of `split`. If several points are in line with it, it joins the outermost two.
+//
+// Each step compares the two trees' own bridges, and rules out a child of one of them.
+fn find_bridge(chain: Chain, first: Tree, split: Point, second: Tree) -> Arrow {
+  match (first, second) {
+    (:leaf(from), :leaf(to)) => Arrow { from, to }
+    (:branch(near), :leaf(to)) => {
+      is_kept = near.bridge(chain).side_of(to) > 0
+      find_bridge(
+        chain,
+        if is_kept { near.second(chain) } else { near.first(chain) },
+        split,
+        second,
+      )
+    }
+    (:leaf(from), :branch(far)) => {
+      is_kept = far.bridge(chain).side_of(from) > 0
+      find_bridge(chain, first, split, if is_kept { far.first(chain) } else { far.second(chain) })
+    }
+    (:branch(near), :branch(far)) => {
+      near_edge = near.bridge(chain)
+      far_edge = far.bridge(chain)
+      if near_edge.side_of(far_edge.from) <= 0 {
+        find_bridge(chain, near.first(chain), split, second)
+      } else if far_edge.side_of(near_edge.to) <= 0 {
+        find_bridge(chain, first, split, far.second(chain))
+      } else if meet_by(near_edge, far_edge, split) == (chain == :lower) {
+        // The edges' lines meet on the near side of the split, so no far point can hide near_edge.
+        find_bridge(chain, near.second(chain), split, second)
+      } else {
+        find_bridge(chain, first, split, far.first(chain))
+      }
+    }
+  }
+}
