@@ -18,6 +18,8 @@ Point is Shown {
 // A directed segment, or the directed line through it.
 pub data Arrow { from: Point, to: Point }
 
+pub fn Arrow.has_end(self, point: Point) -> Bool { point == @from or point == @to }
+
 // Positive if v points to the left of u, negative if it points to the right, and 0 if they're
 // parallel.
 pub spec fn cross(u: Arrow, v: Arrow) -> Int {

@@ -70,6 +70,25 @@ pub fn Tree.insert(edit self, point: Point) {
   }
 }
 
+// Removes a point that's in the tree, and isn't its only one.
+pub fn Tree.remove(edit self, point: Point) {
+  :branch(branch) = edit self else panic("a tree keeps at least one point")
+  is_left = point <= branch.split
+  edit child = if is_left { branch.left } else { branch.right }
+  if child is :leaf(_) {
+    parent = opened(replace(edit self, :leaf(point)))
+    self = if is_left { take parent.right } else { take parent.left }
+    return
+  }
+
+  child.remove(point)
+
+  // A bridge stands unless it has lost an end.
+  if branch.lower.has_end(point) { branch.repair(:lower) }
+  if branch.upper.has_end(point) { branch.repair(:upper) }
+  @rebalance()
+}
+
 fn joined(take left: Tree, split: Point, take right: Tree) -> Tree {
   lower = find_bridge(:lower, left, split, right)
   upper = find_bridge(:upper, right, split, left)
@@ -129,7 +148,7 @@ fn rotated_right(take left: Tree, split: Point, take right: Tree) -> Tree {
 }
 
 fn opened(take tree: Tree) -> Branch {
-  :branch(branch) = take tree else panic("a tree that's taller than another is a branch")
+  :branch(branch) = take tree else panic("only a tree that has children is opened")
   branch
 }
 

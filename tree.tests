@@ -1,3 +1,4 @@
+import random
 import ./samples { Cell, Layout, at }
 
 // Checks each branch's order, balance and bridges against all its points, and returns those.
@@ -25,7 +26,7 @@ fn Tree.checked_points(self) -> List<Point> {
   }
 }
 
-test "inserts keep the tree ordered, balanced and bridged" (
+test "edits keep the tree ordered, balanced and bridged" (
   layout: Layout,
   start: Cell,
   cells: List<Cell>,
@@ -33,9 +34,14 @@ test "inserts keep the tree ordered, balanced and bridged" (
   var tree = Tree.leaf(layout.place(start)), points: List<Point> = [layout.place(start)]
   for cell in cells {
     point = layout.place(cell)
-    if points.has(point) { continue }
-    tree.insert(point)
-    points.push(point)
+    if not points.has(point) {
+      tree.insert(point)
+      points.push(point)
+    } else if points.size > 1 {
+      tree.remove(point)
+      points.retain(other => other != point)
+    }
+
     expect tree.checked_points() == points.sorted()
   }
 }
@@ -46,4 +52,22 @@ test "points that come in order make a shallow tree" {
   for n in 1..1024 { tree.insert(at(n * step, n * n)) }
   expect tree.checked_points().size == 1024
   expect tree.height() == 10
+}
+
+// Generated lists are short, so this is the test that reaches rotations high in a tree.
+test "a large tree stays sound while it's filled and emptied in any order" {
+  var rng = random.new(each(1, 2, 3))
+  var points = List.filled_by(144, n => at(n / 12, n % 12 + (n / 12 - 6).pow(2) / 4))
+  rng.shuffle(edit points)
+  var tree = Tree.leaf(points[0])
+  for count in 1..points.size {
+    tree.insert(points[count])
+    expect tree.checked_points() == points[..count + 1].sorted()
+  }
+
+  rng.shuffle(edit points)
+  for count in reverse 1..points.size {
+    tree.remove(points[count])
+    expect tree.checked_points() == points[..count].sorted()
+  }
 }
