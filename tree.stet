@@ -11,6 +11,10 @@ import ./geometry { Arrow, Point, meet_by }
 // code serves both.
 pub type Chain = lower | upper
 
+pub fn Chain.opposite(self) -> Chain {
+  if self == :lower { :upper } else { :lower }
+}
+
 // Whether a comes before b in the direction that this chain runs.
 pub fn Chain.precedes(self, a: Point, b: Point) -> Bool {
   match self {

@@ -1,0 +1,68 @@
+import ./model
+import ./samples { Cell, Layout, at }
+
+fn hull_of(points: [Point]) -> Hull<Int> {
+  var hull = Hull<Int>.new()
+  for key, point in points { hull.insert(key, point) }
+  hull
+}
+
+const square = [at(0, 0), at(4, 0), at(4, 4), at(0, 4)]
+
+test "points inside the hull or along an edge aren't corners" {
+  expect hull_of([at(2, 2), at(2, 0), at(0, 1)] + square + [at(4, 3)]).corners() == square
+}
+
+test "a hull may be empty, a point or a segment" {
+  expect hull_of([]).corners() == []
+  expect hull_of([at(1, 1), at(1, 1)]).corners() == [at(1, 1)]
+  expect hull_of([at(1, 5), at(1, 9), at(1, 2)]).corners() == [at(1, 2), at(1, 9)]
+}
+
+test "a position stays until its last key is removed" {
+  var hull = Hull<Text>.new()
+  hull.insert("ann", at(1, 1))
+  hull.insert("bo", at(1, 1))
+  hull.insert("bo", at(1, 1))
+  hull.remove("ann")
+  hull.remove("ann")
+  expect hull.corners() == [at(1, 1)] and hull.keys_at(at(1, 1)) == ["bo"]
+  hull.remove("bo")
+  expect hull.corners() == [] and hull.keys_at(at(1, 1)) == [] and hull.size() == 0
+}
+
+data Sensor { site: Text, number: Int }
+
+test "a key may be a record" {
+  var hull = Hull<Sensor>.new()
+  hull.insert(Sensor { site: "roof", number: 2 }, at(3, 4))
+  expect hull.position_of(Sensor { site: "roof", number: 2 }) == at(3, 4)
+  expect hull.position_of(Sensor { site: "roof", number: 3 }) is none
+}
+
+type Name = Int where 0 <= it < 12
+type Step = insert(Name, Cell) | remove(Name)
+
+test "after any edits, the hull equals one built from scratch" (layout: Layout, steps: List<Step>) {
+  var hull = Hull<Int>.new(), positions = Map<Int, Point>()
+  for step in steps {
+    match step {
+      :insert(key, cell) => {
+        hull.insert(key, layout.place(cell))
+        positions[key] = layout.place(cell)
+      }
+      :remove(key) => {
+        hull.remove(key)
+        positions.swap_remove(key)
+      }
+    }
+
+    expect hull.corners() == model.corners(positions.values())
+    expect hull.size() == positions.size
+    for key in 0..12 { expect hull.position_of(key) == positions.get(key) }
+    for _, point in positions {
+      expect hull.keys_at(point).sorted()
+        == positions.filter((_, place) => place == point).keys().sorted()
+    }
+  }
+}
