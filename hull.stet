@@ -11,6 +11,8 @@ import ./tree { Tree }
 
 pub type Point = geometry.Point
 pub type Arrow = geometry.Arrow
+pub type Location = outline.Location
+pub type Tangents = outline.Tangents
 
 // Points under keys of type K. A key has one position, and a position may have many keys.
 pub type Hull<K: Key + Copy + Owned> {
@@ -67,3 +69,12 @@ pub fn Hull.keys_at(self, point: Point) -> List<K> {
 pub fn Hull.corners(self) -> List<Point> {
   if @tree is some(tree) { outline.corners(tree) } else { [] }
 }
+
+// Says whether a point is inside the hull, on its boundary or outside it.
+pub fn Hull.locate(self, point: Point) -> Location {
+  if @tree is some(tree) { outline.locate(tree, point) } else { :outside }
+}
+
+// The corners where the two tangents from an outside point touch the hull. Returns none if the
+// point isn't outside, or if the hull is empty.
+pub fn Hull.tangents(self, point: Point) -> Tangents? { outline.tangents(try @tree, point) }

@@ -66,3 +66,26 @@ test "after any edits, the hull equals one built from scratch" (layout: Layout, 
     }
   }
 }
+
+test "only an outside point has tangents" {
+  hull = hull_of(square)
+  expect hull.tangents(at(2, -3)) == Tangents { left: at(0, 0), right: at(4, 0) }
+  expect hull.tangents(at(9, 9)) == Tangents { left: at(4, 0), right: at(0, 4) }
+  expect hull.locate(at(2, 2)) == :inside and hull.tangents(at(2, 2)) is none
+  expect hull.locate(at(4, 2)) == :boundary and hull.tangents(at(4, 2)) is none
+  expect hull_of([]).locate(at(0, 0)) == :outside and hull_of([]).tangents(at(0, 0)) is none
+}
+
+test "a tangent that runs along an edge reaches its far end" {
+  expect hull_of(square).tangents(at(9, 0)) == Tangents { left: at(0, 0), right: at(4, 4) }
+  segment = hull_of([at(0, 0), at(0, 4)])
+  expect segment.tangents(at(0, 9)) == Tangents { left: at(0, 0), right: at(0, 0) }
+}
+
+test "locations and tangents match the model's" (layout: Layout, cells: List<Cell>, viewer: Cell) {
+  points = cells.map(cell => layout.place(cell))
+  hull = hull_of(points)
+  point = layout.place(viewer)
+  expect hull.locate(point) == model.locate(points, point)
+  expect hull.tangents(point) == model.tangents(points, point)
+}

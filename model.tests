@@ -3,6 +3,7 @@
 
 import big { Integer }
 import ./geometry { Point }
+import ./outline { Location, Tangents }
 
 fn gap(from: Int, to: Int) -> Integer { Integer.from_int(to).sub_int(from) }
 
@@ -15,6 +16,10 @@ fn squared_distance(a: Point, b: Point) -> Integer {
   gap(a.x, b.x).pow(2).add(gap(a.y, b.y).pow(2))
 }
 
+fn is_farther(viewer: Point, point: Point, other: Point) -> Bool {
+  squared_distance(viewer, point).compare(squared_distance(viewer, other)) > 0
+}
+
 // Builds the hull from scratch, by wrapping a string around the points.
 pub fn corners(points: [Point]) -> List<Point> {
   start = points.min_by(point => (point.x, point.y)) else return []
@@ -24,11 +29,38 @@ pub fn corners(points: [Point]) -> List<Point> {
     var next = here
     for point in points {
       side = area(here, next, point).sign()
-      is_farther = squared_distance(here, point).compare(squared_distance(here, next)) > 0
-      if side < 0 or (side == 0 and is_farther) { next = point }
+      if side < 0 or (side == 0 and is_farther(here, point, next)) { next = point }
     }
 
     if next == start { return found }
     found.push(next)
   }
+}
+
+pub fn locate(points: [Point], point: Point) -> Location {
+  ring = corners(points)
+  if ring.has(point) { return :boundary }
+  if corners(ring + [point]) != ring { return :outside }
+  for index, corner in ring {
+    if area(corner, ring[(index + 1) % ring.size], point).is_zero() { return :boundary }
+  }
+
+  :inside
+}
+
+pub fn tangents(points: [Point], viewer: Point) -> Tangents? {
+  if locate(points, viewer) != :outside { return none }
+  var left = try points.first(), right = left
+  for point in points {
+    if is_wider(viewer, point, left, 1) { left = point }
+    if is_wider(viewer, point, right, -1) { right = point }
+  }
+
+  Tangents { left, right }
+}
+
+// Whether the viewer sees a point farther to one side than another, or else right behind it.
+fn is_wider(viewer: Point, point: Point, other: Point, side: Int) -> Bool {
+  seen = area(viewer, other, point).sign()
+  seen == side or (seen == 0 and is_farther(viewer, point, other))
 }

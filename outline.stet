@@ -3,6 +3,13 @@
 import ./geometry { Arrow, Point }
 import ./tree { Chain, Tree }
 
+pub type Location = inside | boundary | outside
+
+// The corners that an outside point sees farthest to its left and right, as it faces the hull. They
+// would be its neighbors if it were inserted, so of two corners in line with it, this has the
+// farther.
+pub data Tangents { left: Point, right: Point }
+
 // The corners, counterclockwise from the least point.
 pub fn corners(tree: Tree) -> List<Point> {
   least = start_of(tree, :lower)
@@ -12,6 +19,81 @@ pub fn corners(tree: Tree) -> List<Point> {
   var found = List<Point>()
   push_corners(tree, :lower, least, greatest, edit found)
   push_corners(tree, :upper, greatest, least, edit found)
+  found
+}
+
+pub fn locate(tree: Tree, point: Point) -> Location {
+  if tree is :leaf(only) {
+    return if only == point { :boundary } else { :outside }
+  }
+
+  lower = edge_reaching(tree, :lower, point) else return :outside
+  upper = edge_reaching(tree, :upper, point) else return :outside
+  side = min(lower.side_of(point), upper.side_of(point))
+  if side > 0 { :inside } else if side == 0 { :boundary } else { :outside }
+}
+
+// Returns none unless the point is outside.
+pub fn tangents(tree: Tree, point: Point) -> Tangents? {
+  if locate(tree, point) != :outside { return none }
+
+  // These are the chains on which the boundary would arrive at the point, and leave it.
+  (arriving, leaving) = if point < start_of(tree, :lower) {
+    (Chain.upper, Chain.lower)
+  } else if edge_reaching(tree, :lower, point) is some(edge) {
+    if edge.side_of(point) < 0 { (Chain.lower, Chain.lower) } else { (Chain.upper, Chain.upper) }
+  } else {
+    (Chain.lower, Chain.upper)
+  }
+
+  // The edges that would survive are those that have the point on their left.
+  Tangents {
+    left: first_corner(
+      tree,
+      arriving,
+      edge => not arriving.precedes(edge.to, point) or edge.side_of(point) <= 0,
+    ),
+    right: first_corner(
+      tree,
+      leaving,
+      edge => leaving.precedes(point, edge.from) and edge.side_of(point) > 0,
+    ),
+  }
+}
+
+// The chain's first edge that gets as far along as the point. It's none if the chain ends before.
+fn edge_reaching(tree: Tree, chain: Chain, point: Point) -> Arrow? {
+  first_edge(tree, chain, edge => not chain.precedes(edge.to, point))
+}
+
+// Where the chain's first matching edge starts, or where the chain ends if none matches.
+fn first_corner(tree: Tree, chain: Chain, matches: fn(Arrow) -> Bool) -> Point {
+  first_edge(tree, chain, matches)?.from else end_of(tree, chain)
+}
+
+// Finds the chain's first matching edge in one descent. Every edge after a match has to match too.
+//
+// A bridge low in the tree may be hidden by one above it. Such a bridge lies beyond an edge that
+// has already been tried, so it's passed over, and `matches` only sees edges of the whole hull.
+fn first_edge(tree: Tree, chain: Chain, matches: fn(Arrow) -> Bool) -> Arrow? {
+  var node: read Tree = tree, passed: Point? = none, found: Arrow? = none
+  while node is :branch(branch) {
+    bridge = branch.bridge(chain)
+    if passed is some(start) and not chain.precedes(start, bridge.to) {
+      node = branch.second(chain)
+    } else if found is some(edge) and not chain.precedes(bridge.from, edge.from) {
+      node = branch.first(chain)
+    } else if matches(bridge) {
+      found = bridge
+      node = branch.first(chain)
+    } else {
+      passed = bridge.to
+      node = branch.second(chain)
+    }
+
+    if found?.from == passed { break }  // No edge is left between the two.
+  }
+
   found
 }
 
