@@ -5,12 +5,14 @@
 
 pub module
 
+import ./change
 import ./geometry
 import ./outline
 import ./tree { Tree }
 
 pub type Point = geometry.Point
 pub type Arrow = geometry.Arrow
+pub type Change = change.Change
 pub type Location = outline.Location
 pub type Tangents = outline.Tangents
 
@@ -23,35 +25,51 @@ pub type Hull<K: Key + Copy + Owned> {
 
 pub fn Hull.new() -> Hull<K> { Hull { positions: Map(), keys: Map(), tree: none } }
 
-// Puts a key at a point. If the key was somewhere else, it moves.
-pub fn Hull.insert(edit self, key: K, point: Point) {
+// Puts a key at a point, and reports what that did to the corners. If the key was somewhere else,
+// it moves.
+pub fn Hull.insert(edit self, key: K, point: Point) -> ignorable Change {
   previous = @positions.put(key, point)
-  if previous == point { return }
-  @occupy(point, key)
-  if previous is some(vacated) { @vacate(vacated, key) }
+  if previous == point { return Change {} }
+
+  // The new position comes first, so that a short move doesn't expose what it then hides again.
+  arrival = @occupy(point, key)
+  if previous is some(vacated) { arrival.followed_by(@vacate(vacated, key)) } else { arrival }
 }
 
-// Removes a key, if it's there. Its position stays if another key is at it.
-pub fn Hull.remove(edit self, key: K) {
-  point = @positions.swap_remove(key) else return
+// Removes a key, and reports what that did to the corners. Its position stays if another key is at
+// it. Returns none if there's no such key.
+pub fn Hull.remove(edit self, key: K) -> ignorable Change? {
+  point = try @positions.swap_remove(key)
   @vacate(point, key)
 }
 
-fn Hull.occupy(edit self, point: Point, key: K) {
+fn Hull.occupy(edit self, point: Point, key: K) -> Change {
   edit keys = @keys.get_or_insert(point, Set())
   keys.add(key)
-  if keys.size > 1 { return }
+  if keys.size > 1 { return Change {} }
 
+  covered = @corners_hidden_by(point)
   if edit @tree is some(tree) { tree.insert(point) } else { @tree = :leaf(point) }
+  hidden = covered else return Change {}
+  Change { exposed: [point], hidden }
 }
 
-fn Hull.vacate(edit self, point: Point, key: K) {
+fn Hull.vacate(edit self, point: Point, key: K) -> Change {
   edit keys = @keys[point]
   keys.swap_remove(key)
-  if not keys.is_empty() { return }
+  if not keys.is_empty() { return Change {} }
 
   @keys.swap_remove(point)
   if edit @tree is some(tree) and tree is :branch(_) { tree.remove(point) } else { @tree = none }
+
+  // A removal exposes just what putting the point back would hide.
+  exposed = @corners_hidden_by(point) else return Change {}
+  Change { exposed, hidden: [point] }
+}
+
+// Returns none if the point wouldn't be a corner.
+fn Hull.corners_hidden_by(self, point: Point) -> List<Point>? {
+  if @tree is some(tree) { outline.corners_hidden_by(tree, point) } else { some([]) }
 }
 
 // The number of keys.

@@ -40,24 +40,36 @@ test "a key may be a record" {
   expect hull.position_of(Sensor { site: "roof", number: 3 }) is none
 }
 
+// The change has to list just the corners that differ, and turn the one hull into the other.
+fn expect_exact(change: Change, before: List<Point>, after: List<Point>) {
+  expect change.exposed.sorted() == after.filter(corner => not before.has(corner)).sorted()
+  expect change.hidden.sorted() == before.filter(corner => not after.has(corner)).sorted()
+  var patched = copy before
+  change.apply(edit patched)
+  expect patched == after
+}
+
 type Name = Int where 0 <= it < 12
 type Step = insert(Name, Cell) | remove(Name)
 
 test "after any edits, the hull equals one built from scratch" (layout: Layout, steps: List<Step>) {
   var hull = Hull<Int>.new(), positions = Map<Int, Point>()
   for step in steps {
-    match step {
+    before = hull.corners()
+    change = match step {
       :insert(key, cell) => {
-        hull.insert(key, layout.place(cell))
         positions[key] = layout.place(cell)
+        hull.insert(key, layout.place(cell))
       }
       :remove(key) => {
-        hull.remove(key)
-        positions.swap_remove(key)
+        report = hull.remove(key)
+        expect (report is none) == (positions.swap_remove(key) is none)
+        report else Change {}
       }
     }
 
     expect hull.corners() == model.corners(positions.values())
+    expect_exact(change, before, hull.corners())
     expect hull.size() == positions.size
     for key in 0..12 { expect hull.position_of(key) == positions.get(key) }
     for _, point in positions {
@@ -88,4 +100,37 @@ test "locations and tangents match the model's" (layout: Layout, cells: List<Cel
   point = layout.place(viewer)
   expect hull.locate(point) == model.locate(points, point)
   expect hull.tangents(point) == model.tangents(points, point)
+}
+
+test "a removal exposes the corners that the insert hid" {
+  var hull = hull_of(square)
+  expect hull.insert(9, at(9, -1)) == Change { exposed: [at(9, -1)], hidden: [at(4, 0)] }
+  expect hull.remove(9) == Change { exposed: [at(4, 0)], hidden: [at(9, -1)] }
+  expect hull.remove(9) is none
+}
+
+test "an edit that leaves the corners alone reports an empty change" {
+  var hull = hull_of(square)
+  expect hull.insert(9, each(at(1, 1), at(2, 0), at(4, 4))).is_empty()
+  expect hull.remove(9) == Change {}
+}
+
+test "a move reports only its net effect" {
+  var hull = hull_of(square + [at(-9, 9)])
+  expect hull.insert(4, at(9, -9)).hidden.sorted() == [at(-9, 9), at(4, 0)]
+  expect hull.insert(4, at(9, -8)) == Change { exposed: [at(9, -8)], hidden: [at(9, -9)] }
+}
+
+test "several edits' changes add up to one" (
+  layout: Layout,
+  cells: List<Cell>,
+  moves: List<(Name, Cell)>,
+) {
+  var hull = hull_of(cells.map(cell => layout.place(cell))), total = Change {}
+  before = hull.corners()
+  for (key, cell) in moves {
+    total = total.followed_by(hull.insert(key, layout.place(cell)))
+  }
+
+  expect_exact(total, before, hull.corners())
 }

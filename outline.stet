@@ -13,13 +13,40 @@ pub data Tangents { left: Point, right: Point }
 // The corners, counterclockwise from the least point.
 pub fn corners(tree: Tree) -> List<Point> {
   least = start_of(tree, :lower)
-  greatest = end_of(tree, :lower)
-  if least == greatest { return [least] }
+  [least] + corners_between(tree, least, least)
+}
 
-  var found = List<Point>()
-  push_corners(tree, :lower, least, greatest, edit found)
-  push_corners(tree, :upper, greatest, least, edit found)
+// The corners that a point would hide if it were inserted. Returns none if it wouldn't be a corner.
+pub fn corners_hidden_by(tree: Tree, point: Point) -> List<Point>? {
+  neighbors = try tangents(tree, point)
+  corners_between(tree, neighbors.left, neighbors.right)
+}
+
+// The corners that are passed in going counterclockwise from one corner to another, or all the way
+// around if they're the same.
+fn corners_between(tree: Tree, start: Point, end: Point) -> List<Point> {
+  var found = List<Point>(), at = start
+  if tree is :leaf(_) { return found }
+
+  // A pass follows one chain, so there are three at most.
+  diagonal = Arrow { from: start_of(tree, :lower), to: end_of(tree, :lower) }
+  loop {
+    chain = chain_leaving(diagonal, at)
+    is_last = chain_leaving(diagonal, end) == chain and chain.precedes(at, end)
+    stop = if is_last { end } else if chain == :lower { diagonal.to } else { diagonal.from }
+    push_corners(tree, chain, at, stop, edit found)
+    if stop == end { break }
+    at = stop
+  }
+
+  _ = found.pop()  // That's `end` itself.
   found
+}
+
+// The chain of the edge that leaves a corner. The diagonal goes from the least point to the
+// greatest.
+fn chain_leaving(diagonal: Arrow, corner: Point) -> Chain {
+  if corner == diagonal.from or diagonal.side_of(corner) < 0 { :lower } else { :upper }
 }
 
 pub fn locate(tree: Tree, point: Point) -> Location {
@@ -106,8 +133,8 @@ fn start_of(tree: Tree, chain: Chain) -> Point {
 
 fn end_of(tree: Tree, chain: Chain) -> Point { start_of(tree, chain.opposite()) }
 
-// Pushes the chain's corners from `start` up to but not including `end`. Both have to be corners of
-// the chain.
+// Pushes the chain's corners that come after `start`, up to and including `end`. Both have to be
+// corners of the chain.
 fn push_corners(tree: Tree, chain: Chain, start: Point, end: Point, edit found: List<Point>) {
   if start == end { return }
   :branch(branch) = tree else panic("a tree with two corners is a branch")
@@ -118,7 +145,7 @@ fn push_corners(tree: Tree, chain: Chain, start: Point, end: Point, edit found: 
     push_corners(branch.first(chain), chain, start, end, edit found)
   } else {
     push_corners(branch.first(chain), chain, start, bridge.from, edit found)
-    found.push(bridge.from)
+    found.push(bridge.to)
     push_corners(branch.second(chain), chain, bridge.to, end, edit found)
   }
 }
