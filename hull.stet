@@ -16,6 +16,13 @@ pub type Change = change.Change
 pub type Location = outline.Location
 pub type Tangents = outline.Tangents
 
+// A direction was (0, 0), or a line was given by two equal points.
+pub data NoDirection {}
+
+NoDirection is Shown {
+  fn text(self) -> Text { "a direction or a line can't have a length of zero" }
+}
+
 // Points under keys of type K. A key has one position, and a position may have many keys.
 pub type Hull<K: Key + Copy + Owned> {
   positions: Map<K, Point>,
@@ -96,3 +103,14 @@ pub fn Hull.locate(self, point: Point) -> Location {
 // The corners where the two tangents from an outside point touch the hull. Returns none if the
 // point isn't outside, or if the hull is empty.
 pub fn Hull.tangents(self, point: Point) -> Tangents? { outline.tangents(try @tree, point) }
+
+// The corner that's farthest in a direction, such as (0, 1) for the highest. Of two that are
+// equally far, it's the one on your left as you face that way. Returns none if the hull is empty.
+pub fn Hull.farthest(self, direction: Point) -> Point? fails NoDirection {
+  if direction.x == 0 and direction.y == 0 { fail NoDirection {} }
+
+  // This is the direction turned a quarter left, without negating a number that may be the least
+  // Int.
+  heading = Arrow { from: Point { x: direction.y, y: 0 }, to: Point { x: 0, y: direction.x } }
+  outline.rightmost(try @tree, heading)
+}

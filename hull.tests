@@ -134,3 +134,21 @@ test "several edits' changes add up to one" (
 
   expect_exact(total, before, hull.corners())
 }
+
+test "of two corners that are equally far, the left one is the farthest" {
+  hull = hull_of(square)
+  expect hull.farthest(at(1, -2)) == at(4, 0)
+  expect hull.farthest(at(0, 1)) == at(0, 4) and hull.farthest(at(1, 0)) == at(4, 4)
+  expect hull.farthest(at(0, -1)) == at(4, 0) and hull.farthest(at(-1, 0)) == at(0, 0)
+  expect hull_of([]).farthest(at(0, 1)) is none
+}
+
+test "the farthest point matches the model's" (layout: Layout, cells: List<Cell>, toward: Cell) {
+  points = cells.map(cell => layout.place(cell))
+  direction = layout.place(toward)
+  if direction == at(0, 0) {
+    expect hull_of(points).farthest(direction) fails NoDirection {}
+  } else {
+    expect hull_of(points).farthest(direction) == model.farthest(points, direction)
+  }
+}

@@ -64,3 +64,15 @@ fn is_wider(viewer: Point, point: Point, other: Point, side: Int) -> Bool {
   seen = area(viewer, other, point).sign()
   seen == side or (seen == 0 and is_farther(viewer, point, other))
 }
+
+pub fn farthest(points: [Point], direction: Point) -> Point? {
+  var best = try points.first()
+  for point in points {
+    (x, y) = (gap(best.x, point.x), gap(best.y, point.y))
+    ahead = x.mul_int(direction.x).add(y.mul_int(direction.y)).sign()
+    to_the_left = y.mul_int(direction.x).sub(x.mul_int(direction.y)).sign()
+    if ahead > 0 or (ahead == 0 and to_the_left > 0) { best = point }
+  }
+
+  best
+}

@@ -1,6 +1,6 @@
 // Reads the hull's boundary out of a tree's bridges.
 
-import ./geometry { Arrow, Point }
+import ./geometry { Arrow, Point, turn }
 import ./tree { Chain, Tree }
 
 pub type Location = inside | boundary | outside
@@ -86,6 +86,17 @@ pub fn tangents(tree: Tree, point: Point) -> Tangents? {
       edge => leaving.precedes(point, edge.from) and edge.side_of(point) > 0,
     ),
   }
+}
+
+// The corner that's farthest to the right of a heading, or of two such, the one farther along it.
+// That's where the boundary first turns to the left of the heading.
+pub fn rightmost(tree: Tree, heading: Arrow) -> Point {
+  first_corner(tree, chain_along(heading), edge => turn(heading, edge) > 0)
+}
+
+// The chain on which an edge with this heading would lie.
+fn chain_along(heading: Arrow) -> Chain {
+  if heading.from < heading.to { :lower } else { :upper }
 }
 
 // The chain's first edge that gets as far along as the point. It's none if the chain ends before.
