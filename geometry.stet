@@ -110,7 +110,8 @@ fn product(a: Int, b: i128) -> Wide {
   }
 }
 
-fn big_cross(u: Arrow, v: Arrow) -> Integer {
+// The same as `cross`, for code to use.
+pub fn big_cross(u: Arrow, v: Arrow) -> Integer {
   claim result.value() == cross(u, v)
 
   hint.no_inline()

@@ -6,6 +6,7 @@
 pub module
 
 import ./change
+import ./crossing
 import ./geometry
 import ./outline
 import ./tree { Tree }
@@ -15,6 +16,9 @@ pub type Arrow = geometry.Arrow
 pub type Change = change.Change
 pub type Location = outline.Location
 pub type Tangents = outline.Tangents
+pub type Crossing = crossing.Crossing
+pub type Contact = crossing.Contact
+pub type Fraction = crossing.Fraction
 
 // A direction was (0, 0), or a line was given by two equal points.
 pub data NoDirection {}
@@ -113,4 +117,11 @@ pub fn Hull.farthest(self, direction: Point) -> Point? fails NoDirection {
   // Int.
   heading = Arrow { from: Point { x: direction.y, y: 0 }, to: Point { x: 0, y: direction.x } }
   outline.rightmost(try @tree, heading)
+}
+
+// Where the endless line through two points enters the hull and leaves it, as it heads from the
+// first point toward the second. Returns none if it misses.
+pub fn Hull.crossing(self, from: Point, toward: Point) -> Crossing? fails NoDirection {
+  if from == toward { fail NoDirection {} }
+  crossing.find(try @tree, Arrow { from, to: toward })
 }

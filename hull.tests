@@ -1,5 +1,5 @@
 import ./model
-import ./samples { Cell, Layout, at }
+import ./samples { Cell, Layout, arrow, at }
 
 fn hull_of(points: [Point]) -> Hull<Int> {
   var hull = Hull<Int>.new()
@@ -150,5 +150,46 @@ test "the farthest point matches the model's" (layout: Layout, cells: List<Cell>
     expect hull_of(points).farthest(direction) fails NoDirection {}
   } else {
     expect hull_of(points).farthest(direction) == model.farthest(points, direction)
+  }
+}
+
+test "a line cuts two edges, at exact fractions" {
+  found = try hull_of(square).crossing(at(-1, 1), at(5, 2))
+  expect found.entry == :edge(arrow(0, 4, 0, 0)) and found.exit == :edge(arrow(4, 0, 4, 4))
+  expect "{found.entry_point()} to {found.exit_point()}" == "(0, 7/6) to (4, 11/6)"
+  expect found.exit_point().1.to_float() == 11.0 / 6.0
+}
+
+test "a line may miss, graze a corner or run along an edge" {
+  hull = hull_of(square)
+  expect hull.crossing(at(5, 0), at(5, 1)) is none
+    and hull_of([]).crossing(at(5, 0), at(5, 1)) is none
+  grazing = try hull.crossing(at(8, 0), at(7, 1))
+  expect grazing.entry == :corner(at(4, 4)) and grazing.exit == :corner(at(4, 4))
+  along = try hull.crossing(at(9, 0), at(8, 0))
+  expect along.entry == :corner(at(4, 0)) and along.exit == :corner(at(0, 0))
+}
+
+test "a crossing matches the model's" (layout: Layout, cells: List<Cell>, a: Cell, b: Cell) {
+  points = cells.map(cell => layout.place(cell))
+  (from, toward) = (layout.place(a), layout.place(b))
+  if from == toward {
+    expect hull_of(points).crossing(from, toward) fails NoDirection {}
+    return
+  }
+
+  found = hull_of(points).crossing(from, toward)
+  expect found.map(it => (it.entry, it.exit)) == model.crossing(points, from, toward)
+  if found is some(cut) {
+    expect_at(cut.entry_point(), cut.entry, from, toward)
+    expect_at(cut.exit_point(), cut.exit, from, toward)
+  }
+}
+
+fn expect_at(place: (Fraction, Fraction), contact: Contact, from: Point, toward: Point) {
+  match contact {
+    :corner(point) => expect "{place}" == "{point}"
+    :edge(edge) =>
+      expect model.is_on_line(place, from, toward) and model.is_on_line(place, edge.from, edge.to)
   }
 }

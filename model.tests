@@ -2,7 +2,8 @@
 // the package's code.
 
 import big { Integer }
-import ./geometry { Point }
+import ./crossing { Contact, Fraction }
+import ./geometry { Arrow, Point }
 import ./outline { Location, Tangents }
 
 fn gap(from: Int, to: Int) -> Integer { Integer.from_int(to).sub_int(from) }
@@ -75,4 +76,28 @@ pub fn farthest(points: [Point], direction: Point) -> Point? {
   }
 
   best
+}
+
+// The line's entry and exit, from among every corner that's on it and every edge that it cuts.
+pub fn crossing(points: [Point], from: Point, toward: Point) -> (Contact, Contact)? {
+  ring = corners(points)
+  var on_line = List<Point>(), entry: Contact? = none, exit: Contact? = none
+  for index, corner in ring {
+    next = ring[(index + 1) % ring.size]
+    sides = (area(from, toward, corner).sign(), area(from, toward, next).sign())
+    if sides.0 == 0 { on_line.push(corner) }
+    if sides == (1, -1) { entry = :edge(Arrow { from: corner, to: next }) }
+    if sides == (-1, 1) { exit = :edge(Arrow { from: corner, to: next }) }
+  }
+
+  on_line.sort()
+  if toward < from { on_line.reverse() }
+  (entry else :corner(try on_line.first()), exit else :corner(try on_line.last()))
+}
+
+pub fn is_on_line(place: (Fraction, Fraction), a: Point, b: Point) -> Bool {
+  (x, y) = place
+  across = x.numerator.sub(x.denominator.mul_int(a.x)).mul(y.denominator)
+  up = y.numerator.sub(y.denominator.mul_int(a.y)).mul(x.denominator)
+  across.mul(gap(a.y, b.y)) == up.mul(gap(a.x, b.x))
 }

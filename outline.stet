@@ -95,7 +95,7 @@ pub fn rightmost(tree: Tree, heading: Arrow) -> Point {
 }
 
 // The chain on which an edge with this heading would lie.
-fn chain_along(heading: Arrow) -> Chain {
+pub fn chain_along(heading: Arrow) -> Chain {
   if heading.from < heading.to { :lower } else { :upper }
 }
 
@@ -113,7 +113,7 @@ fn first_corner(tree: Tree, chain: Chain, matches: fn(Arrow) -> Bool) -> Point {
 //
 // A bridge low in the tree may be hidden by one above it. Such a bridge lies beyond an edge that
 // has already been tried, so it's passed over, and `matches` only sees edges of the whole hull.
-fn first_edge(tree: Tree, chain: Chain, matches: fn(Arrow) -> Bool) -> Arrow? {
+pub fn first_edge(tree: Tree, chain: Chain, matches: fn(Arrow) -> Bool) -> Arrow? {
   var node: read Tree = tree, passed: Point? = none, found: Arrow? = none
   while node is :branch(branch) {
     bridge = branch.bridge(chain)
@@ -142,7 +142,7 @@ fn start_of(tree: Tree, chain: Chain) -> Point {
   }
 }
 
-fn end_of(tree: Tree, chain: Chain) -> Point { start_of(tree, chain.opposite()) }
+pub fn end_of(tree: Tree, chain: Chain) -> Point { start_of(tree, chain.opposite()) }
 
 // Pushes the chain's corners that come after `start`, up to and including `end`. Both have to be
 // corners of the chain.
