@@ -1,3 +1,5 @@
+import math { tau }
+import random
 import ./model
 import ./samples { Cell, Layout, arrow, at }
 
@@ -191,5 +193,63 @@ fn expect_at(place: (Fraction, Fraction), contact: Contact, from: Point, toward:
     :corner(point) => expect "{place}" == "{point}"
     :edge(edge) =>
       expect model.is_on_line(place, from, toward) and model.is_on_line(place, edge.from, edge.to)
+  }
+}
+
+test "every query is right on every subset of a 3 by 3 grid" {
+  subset = each(0..512)
+  grid = List.filled_by(9, n => at(n / 3, n % 3))
+  var hull = hull_of(grid), points = List<Point>()
+  for key, point in grid {
+    if ((subset >> key) & 1) == 1 { points.push(point) } else { hull.remove(key) }
+  }
+
+  expect hull.corners() == model.corners(points)
+  for n in 0..25 {
+    probe = at(n / 5 - 1, n % 5 - 1)
+    expect_same_answers(hull, points, probe, at(1, 1))
+    expect_same_answers(hull, points, probe, at(0, 2))
+  }
+}
+
+// The generated tests' hulls are small. These have dozens of corners, with bridges hidden at depth.
+test "edits and queries are right on a ragged ring of points" {
+  var rng = random.new(each(0..4)), hull = Hull<Int>.new(), positions = Map<Int, Point>()
+  scale = each(1, 1 << 56)
+  for _ in 0..300 {
+    before = hull.corners()
+    key = rng.below(150)
+    point = near_circle(edit rng, scale)
+    change = if rng.below(4) > 0 {
+      positions[key] = point
+      hull.insert(key, point)
+    } else {
+      positions.swap_remove(key)
+      hull.remove(key) else Change {}
+    }
+
+    corners = model.corners(positions.values())
+    expect hull.corners() == corners
+    expect_exact(change, before, corners)
+    expect_same_answers(hull, corners, near_circle(edit rng, scale), near_circle(edit rng, scale))
+  }
+}
+
+// Most of these are about 100 from the origin, and a few stick out.
+fn near_circle(edit rng: random.Rng, scale: Int) -> Point {
+  radius = if rng.below(40) == 0 { 125.0 } else { 100.0 + rng.float() }
+  angle = rng.float() * tau
+  x = (radius * angle.cos()).to_int() else panic("it's at most 125")
+  y = (radius * angle.sin()).to_int() else panic("it's at most 125")
+  at(x * scale, y * scale)
+}
+
+fn expect_same_answers(hull: Hull<Int>, points: [Point], probe: Point, other: Point) {
+  expect hull.locate(probe) == model.locate(points, probe)
+  expect hull.tangents(probe) == model.tangents(points, probe)
+  if probe != at(0, 0) { expect hull.farthest(probe) == model.farthest(points, probe) }
+  if probe != other {
+    found = hull.crossing(probe, other)
+    expect found.map(it => (it.entry, it.exit)) == model.crossing(points, probe, other)
   }
 }

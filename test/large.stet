@@ -1,0 +1,46 @@
+// Checks the answers on a hull with 200,000 corners. If an edit or a query took time in proportion
+// to the hull's size, or to the keys at a position, this would take hours and not seconds.
+
+import hull { Change, Hull, Point, Tangents }
+
+const count = 200_000
+
+fn on_parabola(n: Int) -> Point { Point { x: n, y: n * n } }
+
+fn verify(holds: Bool, what: Str) {
+  if not holds { panic("wrong: {what}") }
+}
+
+fn main() {
+  var shape = Hull<Int>.new()
+  for n in 0..count {
+    verify(shape.insert(n, on_parabola(n)) == Change { exposed: [on_parabola(n)] }, "insert {n}")
+  }
+
+  for n in 2..count - 2 {
+    verify(shape.farthest(Point { x: 2 * n, y: -1 }) == on_parabola(n), "farthest {n}")
+
+    // The parabola's tangents at n - 1 and n + 1 meet at this point.
+    seen = shape.tangents(Point { x: n, y: n * n - 1 })
+    verify(seen == Tangents { left: on_parabola(n - 1), right: on_parabola(n + 1) }, "tangents {n}")
+    found = shape.crossing(on_parabola(1), on_parabola(n))
+    verify(found?.exit == :corner(on_parabola(n)), "crossing {n}")
+  }
+
+  // One point hides all but the ends, and stays until the last of its many keys has gone.
+  spike = Point { x: count, y: -count * count }
+  var corners = shape.corners()
+  for n in 1..=count { shape.insert(-n, spike).apply(edit corners) }
+  verify(corners == [on_parabola(0), spike, on_parabola(count - 1)], "hiding")
+  for n in 1..=count {
+    (shape.remove(-n) else panic("a key was lost")).apply(edit corners)
+  }
+
+  verify(corners == List.filled_by(count, on_parabola), "exposing")
+
+  for n in 0..count {
+    verify(shape.remove(n) == Change { hidden: [on_parabola(n)] }, "remove {n}")
+  }
+
+  verify(shape.corners().is_empty(), "emptying")
+}
