@@ -21,7 +21,7 @@ fn main() {
   }
 
   if boats.farthest(Point { x: 0, y: 1 }) is some(top) {
-    Console.print("{boats.keys_at(top)}")  // [Skua]
+    Console.print("{boats.keys_at(top)}")  // ["Skua"]
   }
 }
 ```
