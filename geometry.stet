@@ -2,8 +2,9 @@
 //
 // "Left" and "counterclockwise" suppose that x grows to the right and y grows upward.
 
+must only panic explicitly
+
 import big { Integer }
-import hint
 
 // Points are ordered by x, and then by y. That's the order from left to right in a plane that has
 // been sheared very slightly, and a shear changes no turn, so vertical lines need no special case.
@@ -54,7 +55,7 @@ pub fn Arrow.side_of(self, point: Point) -> Int {
 // Whether the lines u and v meet at or before `mark`, in the order of points. v has to point to the
 // left of u.
 pub fn meet_by(u: Arrow, v: Arrow, mark: Point) -> Bool {
-  tested claim result == meeting_is_by(u, v, mark)
+  claim result == meeting_is_by(u, v, mark)
 
   to_v = Arrow { from: u.from, to: v.from }
   to_mark = Arrow { from: u.from, to: mark }
@@ -62,13 +63,24 @@ pub fn meet_by(u: Arrow, v: Arrow, mark: Point) -> Bool {
       and v.offset() is some(b)
       and to_v.offset() is some(c)
       and to_mark.offset() is some(d) {
-    return a.times(c.cross(b)) <= d.times(a.cross(b))
+    prove c.cross(b) == cross(to_v, v) and a.cross(b) == cross(u, v)
+    return is_scaled_by(a, c.cross(b), d, a.cross(b))
   }
 
+  big_meet_by(u, v, mark)
+}
+
+fn big_meet_by(u: Arrow, v: Arrow, mark: Point) -> Bool {
+  claim result == meeting_is_by(u, v, mark)
+
+  to_v = Arrow { from: u.from, to: v.from }
+  to_mark = Arrow { from: u.from, to: mark }
   part = big_cross(to_v, v)
   whole = big_cross(u, v)
   by_x = u.big_width().mul(part).compare(to_mark.big_width().mul(whole))
   by_y = u.big_height().mul(part).compare(to_mark.big_height().mul(whole))
+  prove by_x == sign_of((u.to.x - u.from.x) * cross(to_v, v) - (mark.x - u.from.x) * cross(u, v))
+  prove by_y == sign_of((u.to.y - u.from.y) * cross(to_v, v) - (mark.y - u.from.y) * cross(u, v))
   by_x < 0 or (by_x == 0 and by_y <= 0)
 }
 
@@ -86,12 +98,23 @@ pub spec fn meeting_is_by(u: Arrow, v: Arrow, mark: Point) -> Bool {
 data Offset { x: Int, y: Int }
 
 fn Arrow.offset(self) -> Offset? {
+  claim if result is some(offset) { offset.x == @to.x - @from.x and offset.y == @to.y - @from.y }
+
   Offset { x: try @to.x.checked_sub(@from.x), y: try @to.y.checked_sub(@from.y) }
 }
 
-fn Offset.cross(self, other: Offset) -> i128 { i128(@x) * other.y - i128(@y) * other.x }
+fn Offset.cross(self, other: Offset) -> i128 {
+  claim result == @x * other.y - @y * other.x
 
-fn Offset.times(self, factor: i128) -> (Wide, Wide) { (product(@x, factor), product(@y, factor)) }
+  i128(@x) * other.y - i128(@y) * other.x
+}
+
+// Whether a * m is at or before b * n, in the order of points.
+fn is_scaled_by(a: Offset, m: i128, b: Offset, n: i128) -> Bool {
+  claim result == (a.x * m < b.x * n or (a.x * m == b.x * n and a.y * m <= b.y * n))
+
+  (product(a.x, m), product(a.y, m)) <= (product(b.x, n), product(b.y, n))
+}
 
 // An integer of 192 bits, whose value is high * 2^64 + low.
 data Wide { high: i128, low: u64 }
@@ -114,7 +137,6 @@ fn product(a: Int, b: i128) -> Wide {
 pub fn big_cross(u: Arrow, v: Arrow) -> Integer {
   claim result.value() == cross(u, v)
 
-  hint.no_inline()
   u.big_width().mul(v.big_height()).sub(u.big_height().mul(v.big_width()))
 }
 
