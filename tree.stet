@@ -4,7 +4,9 @@
 // No hull is stored. A branch's chain is the start of one child's chain, then the bridge, and then
 // the end of the other child's chain.
 
-import ./geometry { Arrow, Point, meet_by }
+part proofs/bridges
+
+import ./geometry { Arrow, Point, cross, leftness, meet_by, meeting_is_by }
 
 // A hull's boundary runs counterclockwise: along the lower chain from its least point to its
 // greatest, and back along the upper chain. Each is the other turned by half a circle, so the same
@@ -58,6 +60,10 @@ fn Tree.height(self) -> Int {
 
 // Adds a point that isn't in the tree.
 pub fn Tree.insert(edit self, point: Point) {
+  proved require @is_sound() and not @has(point)
+  claim @is_sound()
+  claim every other: Point { @has(other) == ((old self).has(other) or other == point) }
+
   match edit self {
     :leaf(other) => {
       (low, high) = if point < other { (point, other) } else { (other, point) }
@@ -76,6 +82,10 @@ pub fn Tree.insert(edit self, point: Point) {
 
 // Removes a point that's in the tree, and isn't its only one.
 pub fn Tree.remove(edit self, point: Point) {
+  proved require @is_sound() and @has(point)
+  claim @is_sound()
+  claim every other: Point { @has(other) == ((old self).has(other) and other != point) }
+
   :branch(branch) = edit self else panic("a tree keeps at least one point")
   is_left = point <= branch.split
   edit child = if is_left { branch.left } else { branch.right }
@@ -94,6 +104,12 @@ pub fn Tree.remove(edit self, point: Point) {
 }
 
 fn joined(take left: Tree, split: Point, take right: Tree) -> Tree {
+  proved require can_join(left, split, right)
+  claim result.is_sound()
+  claim every point: Point {
+    result.has(point) == ((old left).has(point) or (old right).has(point))
+  }
+
   lower = find_bridge(:lower, left, split, right)
   upper = find_bridge(:upper, right, split, left)
   height = max(left.height(), right.height()) + 1
@@ -101,6 +117,10 @@ fn joined(take left: Tree, split: Point, take right: Tree) -> Tree {
 }
 
 fn Branch.repair(edit self, chain: Chain) {
+  proved require can_join(@left, @split, @right)
+  claim is_bridge(@bridge(chain), @first(chain), @second(chain))
+  claim @bridge(chain.opposite()) == (old self).bridge(chain.opposite())
+
   match chain {
     :lower => @lower = find_bridge(:lower, @left, @split, @right)
     :upper => @upper = find_bridge(:upper, @right, @split, @left)
@@ -109,6 +129,10 @@ fn Branch.repair(edit self, chain: Chain) {
 
 // Restores the height and the balance, after a child has grown or shrunk by a level.
 fn Tree.rebalance(edit self) {
+  proved require @is_sound()
+  claim @is_sound()
+  claim every point: Point { @has(point) == (old self).has(point) }
+
   :branch(branch) = edit self else return
   lean = branch.right.height() - branch.left.height()
   if lean.abs() <= 1 {
@@ -123,6 +147,12 @@ fn Tree.rebalance(edit self) {
 
 // Joins two trees, of which the right one is two levels taller.
 fn rotated_left(take left: Tree, split: Point, take right: Tree) -> Tree {
+  proved require can_join(left, split, right)
+  claim result.is_sound()
+  claim every point: Point {
+    result.has(point) == ((old left).has(point) or (old right).has(point))
+  }
+
   tall = opened(right)
   if tall.left.height() <= tall.right.height() {
     return joined(joined(left, split, take tall.left), tall.split, take tall.right)
@@ -138,6 +168,12 @@ fn rotated_left(take left: Tree, split: Point, take right: Tree) -> Tree {
 
 // Joins two trees, of which the left one is two levels taller.
 fn rotated_right(take left: Tree, split: Point, take right: Tree) -> Tree {
+  proved require can_join(left, split, right)
+  claim result.is_sound()
+  claim every point: Point {
+    result.has(point) == ((old left).has(point) or (old right).has(point))
+  }
+
   tall = opened(left)
   if tall.right.height() <= tall.left.height() {
     return joined(take tall.left, tall.split, joined(take tall.right, split, right))
@@ -161,6 +197,16 @@ fn opened(take tree: Tree) -> Branch {
 //
 // Each step compares the two trees' own bridges, and rules out a child of one of them.
 fn find_bridge(chain: Chain, first: Tree, split: Point, second: Tree) -> Arrow {
+  proved require first.is_sound() and second.is_sound() and are_apart(chain, first, split, second)
+  claim is_bridge(result, first, second) by {
+    near_second_is_covered(chain, first, split, second, result)
+    far_first_is_covered(chain, first, split, second, result)
+    near_first_is_covered(chain, first, split, second, result)
+    far_second_is_covered(chain, first, split, second, result)
+  }
+
+  proof if first is :branch(near) { along_chain(chain, near) }
+  proof if second is :branch(far) { along_chain(chain, far) }
   match (first, second) {
     (:leaf(from), :leaf(to)) => Arrow { from, to }
     (:branch(near), :leaf(to)) => {
@@ -184,11 +230,61 @@ fn find_bridge(chain: Chain, first: Tree, split: Point, second: Tree) -> Arrow {
       } else if far_edge.side_of(near_edge.to) <= 0 {
         find_bridge(chain, first, split, far.second(chain))
       } else if meet_by(near_edge, far_edge, split) == (chain == :lower) {
+        proof one_edge_is_kept(chain, near, split, far)
+
         // The edges' lines meet on the near side of the split, so no far point can hide near_edge.
         find_bridge(chain, near.second(chain), split, second)
       } else {
+        proof one_edge_is_kept(chain, near, split, far)
         find_bridge(chain, first, split, far.first(chain))
       }
     }
+  }
+}
+
+// The claims above are written in terms of these definitions, which are never compiled.
+
+pub spec fn Tree.has(self, point: Point) -> Bool {
+  match self {
+    :leaf(only) => only == point
+    :branch(branch) => branch.left.has(point) or branch.right.has(point)
+  }
+}
+
+// Whether a point allows an arrow to be an edge of the hull: it's to the left, or on the arrow
+// itself. A point in line with the arrow but beyond it would leave one of its ends a false corner.
+pub spec fn allows(point: Point, edge: Arrow) -> Bool {
+  is_between = edge.from <= point <= edge.to or edge.to <= point <= edge.from
+  leftness(edge, point) > 0 or (leftness(edge, point) == 0 and is_between)
+}
+
+// Whether every branch has its points on the right sides of its split, and true bridges.
+pub spec fn Tree.is_sound(self) -> Bool {
+  :branch(branch) = self else return true
+  branch.left.is_sound()
+    and branch.right.is_sound()
+    and are_apart(:lower, branch.left, branch.split, branch.right)
+    and is_bridge(branch.lower, branch.left, branch.right)
+    and is_bridge(branch.upper, branch.right, branch.left)
+}
+
+spec fn can_join(left: Tree, split: Point, right: Tree) -> Bool {
+  left.is_sound() and right.is_sound() and are_apart(:lower, left, split, right)
+}
+
+// Whether the chain passes all of `first`, then the split, and then all of `second`.
+spec fn are_apart(chain: Chain, first: Tree, split: Point, second: Tree) -> Bool {
+  (every point: Point {
+    if first.has(point) { (point <= split) == (chain == :lower) }
+  })
+    and every point: Point {
+      if second.has(point) { (point <= split) != (chain == :lower) }
+    }
+}
+
+// Whether an arrow is an edge of the two trees' joint hull, and leads from one to the other.
+spec fn is_bridge(edge: Arrow, first: Tree, second: Tree) -> Bool {
+  first.has(edge.from) and second.has(edge.to) and every point: Point {
+    if first.has(point) or second.has(point) { allows(point, edge) }
   }
 }

@@ -1,0 +1,68 @@
+// The positions that have keys, and the tree that's kept over them.
+
+import ./change { Change }
+import ./geometry { Point }
+import ./outline
+import ./tree { Tree }
+
+pub type Places<K: Key + Copy + Owned> {
+  pub readonly keys: Map<Point, Set<K>>,
+  pub readonly tree: Tree?,
+}
+  claim every _, keys in @keys { not keys.is_empty() }
+  claim if @tree is some(tree) { tree.is_sound() }
+
+  // The tree has exactly the positions that have a key.
+  claim every point: Point {
+    @keys.has(point) == (@tree is some(tree) and tree.has(point))
+  }
+
+pub fn Places.new() -> Places<K> { Places { keys: Map(), tree: none } }
+
+pub spec fn Places.has(self, point: Point, key: K) -> Bool {
+  @keys.get(point) is some(keys) and keys.has(key)
+}
+
+pub fn Places.occupy(edit self, point: Point, key: K) -> Change {
+  claim every place: Point {
+    every other: K {
+      @has(place, other) == ((old self).has(place, other) or (place == point and other == key))
+    }
+  }
+
+  if edit @keys.get(point) is some(keys) {
+    keys.add(key)
+    return Change {}
+  }
+
+  covered = corners_hidden_by(@tree, point)
+  @keys[point] = Set.of([key])
+  if edit @tree is some(tree) { tree.insert(point) } else { @tree = :leaf(point) }
+  hidden = covered else return Change {}
+  Change { exposed: [point], hidden }
+}
+
+pub fn Places.vacate(edit self, point: Point, key: K) -> Change {
+  proved require @has(point, key)
+  claim every place: Point {
+    every other: K {
+      @has(place, other) == ((old self).has(place, other) and (place != point or other != key))
+    }
+  }
+
+  edit keys = @keys[point]
+  keys.swap_remove(key)
+  if not keys.is_empty() { return Change {} }
+
+  @keys.swap_remove(point)
+  if edit @tree is some(tree) and tree is :branch(_) { tree.remove(point) } else { @tree = none }
+
+  // A removal exposes just what putting the point back would hide.
+  exposed = corners_hidden_by(@tree, point) else return Change {}
+  Change { exposed, hidden: [point] }
+}
+
+// Returns none if the point wouldn't be a corner.
+fn corners_hidden_by(tree: Tree?, point: Point) -> List<Point>? {
+  if tree is some(root) { outline.corners_hidden_by(root, point) } else { some([]) }
+}
