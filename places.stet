@@ -10,7 +10,7 @@ pub type Places<K: Key + Copy + Owned> {
   pub readonly tree: Tree?,
 }
   claim every _, keys in @keys { not keys.is_empty() }
-  claim if @tree is some(tree) { tree.is_sound() }
+  claim if @tree is some(tree) { tree.is_sound() and tree.is_balanced() }
 
   // The tree has exactly the positions that have a key.
   claim every point: Point {

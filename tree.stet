@@ -63,6 +63,7 @@ pub fn Tree.insert(edit self, point: Point) {
   proved require @is_sound() and not @has(point)
   claim @is_sound()
   claim every other: Point { @has(other) == ((old self).has(other) or other == point) }
+  claim if (old self).is_balanced() { @is_balanced() and 0 <= @height() - (old self).height() <= 1 }
 
   match edit self {
     :leaf(other) => {
@@ -85,6 +86,7 @@ pub fn Tree.remove(edit self, point: Point) {
   proved require @is_sound() and @has(point)
   claim @is_sound()
   claim every other: Point { @has(other) == ((old self).has(other) and other != point) }
+  claim if (old self).is_balanced() { @is_balanced() and 0 <= (old self).height() - @height() <= 1 }
 
   :branch(branch) = edit self else panic("a tree keeps at least one point")
   is_left = point <= branch.split
@@ -110,6 +112,9 @@ fn joined(take left: Tree, split: Point, take right: Tree) -> Tree {
     result.has(point) == ((old left).has(point) or (old right).has(point))
   }
 
+  claim result.height() == max((old left).height(), (old right).height()) + 1
+  claim if lean_is_within(1, old left, old right) { result.is_balanced() }
+
   lower = find_bridge(:lower, left, split, right)
   upper = find_bridge(:upper, right, split, left)
   height = max(left.height(), right.height()) + 1
@@ -132,6 +137,12 @@ fn Tree.rebalance(edit self) {
   proved require @is_sound()
   claim @is_sound()
   claim every point: Point { @has(point) == (old self).has(point) }
+  claim if old self is :branch(was) and lean_is_within(2, was.left, was.right) {
+    taller = max(was.left.height(), was.right.height())
+    @is_balanced()
+      and taller <= @height() <= taller + 1
+      and if lean_is_within(1, was.left, was.right) { @height() == taller + 1 }
+  }
 
   :branch(branch) = edit self else return
   lean = branch.right.height() - branch.left.height()
@@ -153,6 +164,11 @@ fn rotated_left(take left: Tree, split: Point, take right: Tree) -> Tree {
     result.has(point) == ((old left).has(point) or (old right).has(point))
   }
 
+  claim if lean_is_within(2, old left, old right)
+      and (old right).height() == (old left).height() + 2 {
+    result.is_balanced() and 0 <= result.height() - (old right).height() <= 1
+  }
+
   tall = opened(right)
   if tall.left.height() <= tall.right.height() {
     return joined(joined(left, split, take tall.left), tall.split, take tall.right)
@@ -172,6 +188,11 @@ fn rotated_right(take left: Tree, split: Point, take right: Tree) -> Tree {
   claim result.is_sound()
   claim every point: Point {
     result.has(point) == ((old left).has(point) or (old right).has(point))
+  }
+
+  claim if lean_is_within(2, old left, old right)
+      and (old left).height() == (old right).height() + 2 {
+    result.is_balanced() and 0 <= result.height() - (old left).height() <= 1
   }
 
   tall = opened(left)
@@ -286,5 +307,41 @@ spec fn are_apart(chain: Chain, first: Tree, split: Point, second: Tree) -> Bool
 spec fn is_bridge(edge: Arrow, first: Tree, second: Tree) -> Bool {
   first.has(edge.from) and second.has(edge.to) and every point: Point {
     if first.has(point) or second.has(point) { allows(point, edge) }
+  }
+}
+
+// Whether every branch has its true height, and children that differ by a level at most.
+pub spec fn Tree.is_balanced(self) -> Bool {
+  :branch(branch) = self else return true
+  (left, right) = (branch.left.height(), branch.right.height())
+  branch.left.is_balanced()
+    and branch.right.is_balanced()
+    and -1 <= left - right <= 1
+    and branch.height == max(left, right) + 1
+    and branch.height > 0
+}
+
+spec fn lean_is_within(levels: Int, left: Tree, right: Tree) -> Bool {
+  left.is_balanced() and right.is_balanced() and -levels <= left.height() - right.height() <= levels
+}
+
+spec fn Tree.depth(self) -> Int {
+  :branch(branch) = self else return 0
+  max(branch.left.depth(), branch.right.depth()) + 1
+}
+
+spec fn Tree.leaf_count(self) -> Int {
+  :branch(branch) = self else return 1
+  branch.left.leaf_count() + branch.right.leaf_count()
+}
+
+// No path is longer than about twice the logarithm of the number of points.
+pub proof fn is_shallow(tree: Tree) {
+  require tree.is_balanced()
+  claim 0 <= tree.depth() == tree.height() and 2.power(tree.depth() / 2) <= tree.leaf_count()
+
+  if tree is :branch(branch) {
+    is_shallow(branch.left)
+    is_shallow(branch.right)
   }
 }
