@@ -10,6 +10,7 @@ import ./crossing
 import ./geometry
 import ./outline
 import ./places { Places }
+import ./tree { allows, are_distinct }
 
 pub type Point = geometry.Point
 pub type Arrow = geometry.Arrow
@@ -87,6 +88,20 @@ pub fn Hull.keys_at(self, point: Point) -> List<K> {
 // The corners, counterclockwise from the leftmost, or the lower of the two leftmost. If all the
 // points are in line, these are just the ends.
 pub fn Hull.corners(self) -> List<Point> {
+  // Each corner is some key's position, and is listed once.
+  claim every corner in result { not @keys_at(corner).is_empty() }
+  claim are_distinct(result)
+
+  // Every position is to the left of each edge, or on it. It's never in line beyond an edge's ends,
+  // so no three corners are in line.
+  claim every key: K {
+    if @position_of(key) is some(point) {
+      result.size > 0
+        and result[0] <= point
+        and every i in 0..result.size { allows(point, outline.edge_from(result, i)) }
+    }
+  }
+
   if @places.tree is some(tree) { outline.corners(tree) } else { [] }
 }
 

@@ -1,7 +1,7 @@
 // Reads the hull's boundary out of a tree's bridges.
 
 import ./geometry { Arrow, Point, turn }
-import ./tree { Chain, Tree }
+import ./tree { Chain, Tree, are_distinct, chain_is_spliced, extreme_is_corner, goes_around_once }
 
 pub type Location = inside | boundary | outside
 
@@ -12,8 +12,31 @@ pub data Tangents { left: Point, right: Point }
 
 // The corners, counterclockwise from the least point.
 pub fn corners(tree: Tree) -> List<Point> {
+  proved require tree.is_sound()
+  claim result.size > 0 and every point: Point {
+    if tree.has(point) { result[0] <= point }
+  }
+
+  claim every i in 0..result.size { tree.has_edge(edge_from(result, i)) }
+  claim are_distinct(result)
+
   least = start_of(tree, :lower)
-  [least] + corners_between(tree, least, least)
+  greatest = end_of(tree, :lower)
+  var found: List<Point> = [least]
+  if least == greatest { return found }
+
+  proof extreme_is_corner(tree, least)
+  proof extreme_is_corner(tree, greatest)
+  push_corners(tree, :lower, least, greatest, edit found)
+  spec turn_at = found.size - 1
+  push_corners(tree, :upper, greatest, least, edit found)
+  spec ring = found
+  prove every i in 0..turn_at { ring[i] < ring[i + 1] }
+  prove every i in turn_at..ring.size - 1 { ring[i + 1] < ring[i] }
+  prove every i in 0..ring.size - 1 { tree.has_edge(Arrow { from: ring[i], to: ring[i + 1] }) }
+  proof goes_around_once(tree, ring, turn_at)
+  _ = found.pop()  // That's `least` again.
+  found
 }
 
 // The corners that a point would hide if it were inserted. Returns none if it wouldn't be a corner.
@@ -136,6 +159,12 @@ pub fn first_edge(tree: Tree, chain: Chain, matches: fn(Arrow) -> Bool) -> Arrow
 }
 
 fn start_of(tree: Tree, chain: Chain) -> Point {
+  claim if tree.is_sound() {
+    tree.has(result) and every point: Point {
+      if tree.has(point) { not chain.precedes(point, result) }
+    }
+  }
+
   match tree {
     :leaf(point) => point
     :branch(branch) => start_of(branch.first(chain), chain)
@@ -147,8 +176,20 @@ pub fn end_of(tree: Tree, chain: Chain) -> Point { start_of(tree, chain.opposite
 // Pushes the chain's corners that come after `start`, up to and including `end`. Both have to be
 // corners of the chain.
 fn push_corners(tree: Tree, chain: Chain, start: Point, end: Point, edit found: List<Point>) {
+  claim (old found).is_prefix_of(found)
+  claim if tree.is_sound()
+      and tree.has_corner(chain, start)
+      and tree.has_corner(chain, end)
+      and not chain.precedes(end, start)
+      and (old found).last() == start {
+    found.last() == end and every i in (old found).size..found.size {
+      is_step(tree, chain, start, end, Arrow { from: found[i - 1], to: found[i] })
+    }
+  }
+
   if start == end { return }
   :branch(branch) = tree else panic("a tree with two corners is a branch")
+  proof if tree.is_sound() { chain_is_spliced(chain, branch) }
   bridge = branch.bridge(chain)
   if not chain.precedes(start, bridge.to) {
     push_corners(branch.second(chain), chain, start, end, edit found)
@@ -159,4 +200,19 @@ fn push_corners(tree: Tree, chain: Chain, start: Point, end: Point, edit found: 
     found.push(bridge.to)
     push_corners(branch.second(chain), chain, bridge.to, end, edit found)
   }
+}
+
+// Whether an edge of the hull lies on the chain, between `start` and `end`.
+spec fn is_step(tree: Tree, chain: Chain, start: Point, end: Point, edge: Arrow) -> Bool {
+  tree.has_edge(edge)
+    and chain.precedes(edge.from, edge.to)
+    and not chain.precedes(edge.from, start)
+    and not chain.precedes(end, edge.to)
+}
+
+// The edge that leaves a polygon's corner.
+pub spec fn edge_from(corners: [Point], index: Int) -> Arrow {
+  require 0 <= index < corners.size
+
+  Arrow { from: corners[index], to: corners[if index + 1 < corners.size { index + 1 } else { 0 }] }
 }

@@ -4,7 +4,7 @@
 // No hull is stored. A branch's chain is the start of one child's chain, then the bridge, and then
 // the end of the other child's chain.
 
-part proofs/bridges
+part proofs/bridges, proofs/chains
 
 import ./geometry { Arrow, Point, cross, leftness, meet_by, meeting_is_by }
 
@@ -277,6 +277,13 @@ pub spec fn Tree.has(self, point: Point) -> Bool {
 pub spec fn allows(point: Point, edge: Arrow) -> Bool {
   is_between = edge.from <= point <= edge.to or edge.to <= point <= edge.from
   leftness(edge, point) > 0 or (leftness(edge, point) == 0 and is_between)
+}
+
+// Whether an arrow is an edge of the hull of the tree's points.
+pub spec fn Tree.has_edge(self, edge: Arrow) -> Bool {
+  @has(edge.from) and @has(edge.to) and every point: Point {
+    if @has(point) { allows(point, edge) }
+  }
 }
 
 // Whether every branch has its points on the right sides of its split, and true bridges.

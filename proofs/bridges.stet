@@ -43,6 +43,7 @@ proof fn above_chord(chain: Chain, line: Arrow, a: Point, q: Point, c: Point) {
   require chain.precedes(line.from, line.to), chain.precedes(a, q), chain.precedes(q, c)
   require leftness(line, a) >= 0, leftness(line, c) >= 0, leftness(join(a, c), q) >= 0
   claim leftness(line, q) >= 0
+  claim if leftness(line, a) > 0 or leftness(line, c) > 0 { leftness(line, q) > 0 }
 
   prove leftness(line, q) == leftness(line, a) + cross(line, join(a, q))
   prove leftness(line, q) == leftness(line, c) + cross(join(q, c), line)
@@ -138,7 +139,7 @@ proof fn beside_meeting(chain: Chain, u: Arrow, v: Arrow, split: Point, q: Point
 }
 
 // What `is_sound` says of a branch, in the direction of either chain.
-proof fn along_chain(chain: Chain, branch: Branch) {
+pub proof fn along_chain(chain: Chain, branch: Branch) {
   require Tree.branch(branch).is_sound()
   claim branch.first(chain).is_sound() and branch.second(chain).is_sound()
   claim are_apart(chain, branch.first(chain), branch.split, branch.second(chain))

@@ -1,0 +1,209 @@
+// Why a branch's chain is its children's chains, spliced at the bridge.
+
+part of tree
+
+// Whether a point is on a child's chain, on the part of it that the bridge leaves.
+pub spec fn Tree.has_corner(self, chain: Chain, point: Point) -> Bool {
+  match self {
+    :leaf(only) => only == point
+    :branch(branch) => if chain == :lower {
+      (point <= branch.lower.from and branch.left.has_corner(chain, point))
+        or (point >= branch.lower.to and branch.right.has_corner(chain, point))
+    } else {
+      (point >= branch.upper.from and branch.right.has_corner(chain, point))
+        or (point <= branch.upper.to and branch.left.has_corner(chain, point))
+    }
+  }
+}
+
+// If all of a tree's points allow an arrow, then an end of it that's in the tree is on its chain.
+proof fn end_is_corner(tree: Tree, chain: Chain, edge: Arrow, end: Point) {
+  require tree.is_sound(), tree.has(end), edge.has_end(end), chain.precedes(edge.from, edge.to)
+  require every point: Point {
+    if tree.has(point) { allows(point, edge) }
+  }
+
+  claim tree.has_corner(chain, end)
+
+  if tree is :branch(branch) {
+    along_chain(chain, branch)
+    bridge = branch.bridge(chain)
+    prove allows(bridge.from, edge) and allows(bridge.to, edge) and allows(end, bridge)
+    if chain.precedes(bridge.from, end) and chain.precedes(end, bridge.to) {
+      above_chord(chain, edge, bridge.from, end, bridge.to)
+      prove leftness(edge, end) == 0
+    }
+
+    if branch.left.has(end) { end_is_corner(branch.left, chain, edge, end) }
+    if branch.right.has(end) { end_is_corner(branch.right, chain, edge, end) }
+  }
+}
+
+// The least and the greatest point are on both chains.
+pub proof fn extreme_is_corner(tree: Tree, end: Point) {
+  require tree.is_sound(), tree.has(end)
+  require (every point: Point {
+    if tree.has(point) { end <= point }
+  })
+    or every point: Point {
+      if tree.has(point) { point <= end }
+    }
+
+  claim tree.has_corner(:lower, end) and tree.has_corner(:upper, end)
+
+  if tree is :branch(branch) {
+    prove tree.has(branch.lower.from) and tree.has(branch.lower.to)
+    prove tree.has(branch.upper.from) and tree.has(branch.upper.to)
+    if branch.left.has(end) { extreme_is_corner(branch.left, end) }
+    if branch.right.has(end) { extreme_is_corner(branch.right, end) }
+  }
+}
+
+proof fn edge_before_bridge(chain: Chain, edge: Arrow, bridge: Arrow, q: Point) {
+  require chain.precedes(edge.from, edge.to), chain.precedes(bridge.from, bridge.to)
+  require chain.precedes(edge.from, bridge.from), chain.precedes(bridge.from, q)
+  require allows(edge.from, bridge), allows(bridge.from, edge), allows(q, bridge)
+  claim leftness(edge, q) > 0
+
+  prove cross(join(edge.from, bridge.from), bridge) == leftness(bridge, edge.from)
+  prove leftness(edge, q) == leftness(edge, bridge.from) + cross(edge, join(bridge.from, q))
+
+  in_order(chain, edge, join(edge.from, bridge.from), bridge)
+  in_order(chain, edge, bridge, join(bridge.from, q))
+}
+
+proof fn edge_after_bridge(chain: Chain, edge: Arrow, bridge: Arrow, q: Point) {
+  require chain.precedes(edge.from, edge.to), chain.precedes(bridge.from, bridge.to)
+  require chain.precedes(bridge.to, edge.to), chain.precedes(q, bridge.to)
+  require allows(edge.to, bridge), allows(bridge.to, edge), allows(q, bridge)
+  claim leftness(edge, q) > 0
+
+  prove cross(bridge, join(bridge.to, edge.to)) == leftness(bridge, edge.to)
+  prove cross(join(bridge.to, edge.to), edge) == leftness(edge, bridge.to)
+  prove cross(join(q, bridge.to), bridge) == leftness(bridge, q)
+  prove leftness(edge, q) == leftness(edge, bridge.to) + cross(join(q, bridge.to), edge)
+
+  in_order(chain, bridge, join(bridge.to, edge.to), edge)
+  in_order(chain, join(q, bridge.to), bridge, edge)
+}
+
+proof fn first_keeps_edge(chain: Chain, branch: Branch, edge: Arrow) {
+  require Tree.branch(branch).is_sound(), branch.first(chain).has_edge(edge)
+  require chain.precedes(edge.from, edge.to), not chain.precedes(branch.bridge(chain).from, edge.to)
+  claim Tree.branch(branch).has_edge(edge)
+
+  along_chain(chain, branch)
+  prove every q: Point {
+    if branch.second(chain).has(q) { allows(q, edge) }
+  } by {
+    if branch.second(chain).has(q) { edge_before_bridge(chain, edge, branch.bridge(chain), q) }
+  }
+}
+
+proof fn second_keeps_edge(chain: Chain, branch: Branch, edge: Arrow) {
+  require Tree.branch(branch).is_sound(), branch.second(chain).has_edge(edge)
+  require chain.precedes(edge.from, edge.to), not chain.precedes(edge.from, branch.bridge(chain).to)
+  claim Tree.branch(branch).has_edge(edge)
+
+  along_chain(chain, branch)
+  prove every q: Point {
+    if branch.first(chain).has(q) { allows(q, edge) }
+  } by {
+    if branch.first(chain).has(q) { edge_after_bridge(chain, edge, branch.bridge(chain), q) }
+  }
+}
+
+pub proof fn chain_is_spliced(chain: Chain, branch: Branch) {
+  spec tree = Tree.branch(branch)
+  spec bridge = branch.bridge(chain)
+  spec first = branch.first(chain)
+  spec second = branch.second(chain)
+
+  require tree.is_sound()
+
+  claim first.is_sound() and second.is_sound()
+  claim tree.has_edge(bridge) and chain.precedes(bridge.from, bridge.to)
+  claim first.has_corner(chain, bridge.from) and second.has_corner(chain, bridge.to)
+  claim every point: Point {
+    tree.has_corner(chain, point)
+      == ((not chain.precedes(bridge.from, point) and first.has_corner(chain, point))
+        or (not chain.precedes(point, bridge.to) and second.has_corner(chain, point)))
+  }
+
+  claim every edge: Arrow {
+    if first.has_edge(edge)
+        and chain.precedes(edge.from, edge.to)
+        and not chain.precedes(bridge.from, edge.to) {
+      tree.has_edge(edge)
+    }
+  } by {
+    if first.has_edge(edge)
+        and chain.precedes(edge.from, edge.to)
+        and not chain.precedes(bridge.from, edge.to) {
+      first_keeps_edge(chain, branch, edge)
+    }
+  }
+
+  claim every edge: Arrow {
+    if second.has_edge(edge)
+        and chain.precedes(edge.from, edge.to)
+        and not chain.precedes(edge.from, bridge.to) {
+      tree.has_edge(edge)
+    }
+  } by {
+    if second.has_edge(edge)
+        and chain.precedes(edge.from, edge.to)
+        and not chain.precedes(edge.from, bridge.to) {
+      second_keeps_edge(chain, branch, edge)
+    }
+  }
+
+  along_chain(chain, branch)
+  end_is_corner(first, chain, bridge, bridge.from)
+  end_is_corner(second, chain, bridge, bridge.to)
+}
+
+pub spec fn are_distinct(points: [Point]) -> Bool {
+  every j in 0..points.size {
+    every i in 0..j { points[i] != points[j] }
+  }
+}
+
+proof fn is_monotone(chain: Chain, points: [Point], i: Int, j: Int) {
+  require 0 <= i < j < points.size
+  require every k in i..j { chain.precedes(points[k], points[k + 1]) }
+  claim chain.precedes(points[i], points[j])
+  decreases j - i
+
+  if i + 1 < j { is_monotone(chain, points, i, j - 1) }
+}
+
+// Only one edge leaves a corner.
+proof fn one_way_out(tree: Tree, a: Arrow, b: Arrow) {
+  require tree.has_edge(a), tree.has_edge(b)
+  claim if a.from == b.from { a.to == b.to }
+
+  prove allows(a.to, b) and allows(b.to, a)
+  prove if a.from == b.from { leftness(a, b.to) == -leftness(b, a.to) }
+}
+
+// A walk along edges that only rises until `turn_at`, and then only falls, leaves no corner twice.
+pub proof fn goes_around_once(tree: Tree, ring: [Point], turn_at: Int) {
+  require 0 <= turn_at < ring.size
+  require every i in 0..turn_at { ring[i] < ring[i + 1] }
+  require every i in turn_at..ring.size - 1 { ring[i + 1] < ring[i] }
+  require every i in 0..ring.size - 1 { tree.has_edge(Arrow { from: ring[i], to: ring[i + 1] }) }
+  claim are_distinct(ring[..ring.size - 1])
+
+  prove every j in 0..ring.size - 1 {
+    every i in 0..j { ring[i] != ring[j] }
+  } by {
+    if j <= turn_at {
+      is_monotone(:lower, ring, i, j)
+    } else if i >= turn_at {
+      is_monotone(:upper, ring, i, j)
+    } else {
+      one_way_out(tree, join(ring[i], ring[i + 1]), join(ring[j], ring[j + 1]))
+    }
+  }
+}
