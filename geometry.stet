@@ -63,7 +63,6 @@ pub fn meet_by(u: Arrow, v: Arrow, mark: Point) -> Bool {
       and v.offset() is some(b)
       and to_v.offset() is some(c)
       and to_mark.offset() is some(d) {
-    prove c.cross(b) == cross(to_v, v) and a.cross(b) == cross(u, v)
     return is_scaled_by(a, c.cross(b), d, a.cross(b))
   }
 

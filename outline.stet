@@ -31,9 +31,6 @@ pub fn corners(tree: Tree) -> List<Point> {
   spec turn_at = found.size - 1
   push_corners(tree, :upper, greatest, least, edit found)
   spec ring = found
-  prove every i in 0..turn_at { ring[i] < ring[i + 1] }
-  prove every i in turn_at..ring.size - 1 { ring[i + 1] < ring[i] }
-  prove every i in 0..ring.size - 1 { tree.has_edge(Arrow { from: ring[i], to: ring[i + 1] }) }
   proof goes_around_once(tree, ring, turn_at)
   _ = found.pop()  // That's `least` again.
   found

@@ -226,8 +226,6 @@ fn find_bridge(chain: Chain, first: Tree, split: Point, second: Tree) -> Arrow {
     far_second_is_covered(chain, first, split, second, result)
   }
 
-  proof if first is :branch(near) { along_chain(chain, near) }
-  proof if second is :branch(far) { along_chain(chain, far) }
   match (first, second) {
     (:leaf(from), :leaf(to)) => Arrow { from, to }
     (:branch(near), :leaf(to)) => {

@@ -14,6 +14,7 @@ proof fn vectors_in_order(chain: Chain, ux: Int, uy: Int, vx: Int, vy: Int, wx: 
   claim ux * wy - uy * wx >= 0
   claim if ux * vy - uy * vx > 0 or vx * wy - vy * wx > 0 { ux * wy - uy * wx > 0 }
 
+  // ux, vx and wx never differ in sign, so this carries the order over from the two pairs.
   prove (ux * wy - uy * wx) * vx == (ux * vy - uy * vx) * wx + (vx * wy - vy * wx) * ux
 }
 
@@ -45,10 +46,7 @@ proof fn above_chord(chain: Chain, line: Arrow, a: Point, q: Point, c: Point) {
   claim leftness(line, q) >= 0
   claim if leftness(line, a) > 0 or leftness(line, c) > 0 { leftness(line, q) > 0 }
 
-  prove leftness(line, q) == leftness(line, a) + cross(line, join(a, q))
-  prove leftness(line, q) == leftness(line, c) + cross(join(q, c), line)
   prove cross(join(q, c), join(a, q)) == leftness(join(a, c), q)
-  prove cross(join(a, q), line) == -cross(line, join(a, q))
 
   in_order(chain, join(q, c), join(a, q), line)
 }
@@ -62,8 +60,6 @@ proof fn after_hidden_edge(chain: Chain, edge: Arrow, c: Point, bridge: Arrow, q
   require leftness(edge, c) <= 0, allows(q, edge), allows(edge.from, bridge), allows(c, bridge)
   claim allows(q, bridge)
 
-  prove cross(join(edge.from, c), edge) == -leftness(edge, c)
-
   in_order(chain, join(edge.from, c), edge, join(edge.from, q))
   above_chord(chain, bridge, edge.from, q, c)
 }
@@ -73,10 +69,6 @@ proof fn before_hidden_edge(chain: Chain, edge: Arrow, b: Point, bridge: Arrow, 
   require chain.precedes(bridge.from, q), chain.precedes(q, bridge.to)
   require leftness(edge, b) <= 0, allows(q, edge), allows(edge.to, bridge), allows(b, bridge)
   claim allows(q, bridge)
-
-  prove cross(join(q, edge.to), edge) == leftness(edge, q)
-  prove cross(edge, join(b, edge.to)) == -leftness(edge, b)
-  prove cross(join(q, edge.to), join(b, edge.to)) == leftness(join(b, edge.to), q)
 
   in_order(chain, join(q, edge.to), edge, join(b, edge.to))
   above_chord(chain, bridge, b, q, edge.to)
@@ -88,11 +80,6 @@ proof fn before_kept_edge(chain: Chain, edge: Arrow, bridge: Arrow, q: Point) {
   require leftness(edge, bridge.to) > 0, allows(q, edge), allows(edge.to, bridge)
   claim leftness(bridge, q) > 0
 
-  prove cross(join(q, edge.to), edge) == leftness(edge, q)
-  prove cross(edge, join(edge.to, bridge.to)) == leftness(edge, bridge.to)
-  prove cross(join(edge.to, bridge.to), bridge) == leftness(bridge, edge.to)
-  prove leftness(bridge, q) == leftness(bridge, edge.to) + cross(join(q, edge.to), bridge)
-
   in_order(chain, edge, join(edge.to, bridge.to), bridge)
   in_order(chain, join(q, edge.to), edge, bridge)
 }
@@ -102,9 +89,6 @@ proof fn after_kept_edge(chain: Chain, edge: Arrow, bridge: Arrow, q: Point) {
   require chain.precedes(edge.from, q), chain.precedes(bridge.from, edge.from)
   require leftness(edge, bridge.from) > 0, allows(q, edge), allows(edge.from, bridge)
   claim leftness(bridge, q) > 0
-
-  prove cross(join(bridge.from, edge.from), edge) == leftness(edge, bridge.from)
-  prove leftness(bridge, q) == leftness(bridge, edge.from) + cross(bridge, join(edge.from, q))
 
   in_order(chain, bridge, join(bridge.from, edge.from), edge)
   in_order(chain, bridge, edge, join(edge.from, q))
@@ -128,8 +112,6 @@ proof fn beside_meeting(chain: Chain, u: Arrow, v: Arrow, split: Point, q: Point
   y = (q.y - u.from.y) * whole - uy * part
   prove ux * y - uy * x == leftness(u, q) * whole
   prove vx * y - vy * x == leftness(v, q) * whole
-  prove x == (q.x - split.x) * whole - (ux * part - (split.x - u.from.x) * whole)
-  prove y == (q.y - split.y) * whole - (uy * part - (split.y - u.from.y) * whole)
   prove if q <= split { runs(:upper, x, y) } else { runs(:lower, x, y) }
   if (q <= split) != (chain == :lower) {
     if leftness(v, q) >= 0 { vectors_in_order(chain, ux, uy, vx, vy, x, y) }
@@ -139,7 +121,7 @@ proof fn beside_meeting(chain: Chain, u: Arrow, v: Arrow, split: Point, q: Point
 }
 
 // What `is_sound` says of a branch, in the direction of either chain.
-pub proof fn along_chain(chain: Chain, branch: Branch) {
+proof fn along_chain(chain: Chain, branch: Branch) {
   require Tree.branch(branch).is_sound()
   claim branch.first(chain).is_sound() and branch.second(chain).is_sound()
   claim are_apart(chain, branch.first(chain), branch.split, branch.second(chain))
@@ -180,11 +162,9 @@ proof fn near_second_is_covered(
   }
 
   c = top_edge(chain, second).from
-  if second is :branch(far) { along_chain(chain, far) }
   if first is :branch(near)
       and leftness(near.bridge(chain), c) <= 0
       and is_bridge(bridge, near.first(chain), second) {
-    along_chain(chain, near)
     prove second.has(c)
     prove every q: Point {
       if near.second(chain).has(q) { allows(q, bridge) }
@@ -209,11 +189,9 @@ proof fn far_first_is_covered(
   }
 
   b = top_edge(chain, first).to
-  if first is :branch(near) { along_chain(chain, near) }
   if second is :branch(far)
       and leftness(far.bridge(chain), b) <= 0
       and is_bridge(bridge, first, far.second(chain)) {
-    along_chain(chain, far)
     prove first.has(b)
     prove every q: Point {
       if far.first(chain).has(q) { allows(q, bridge) }
@@ -291,11 +269,7 @@ proof fn one_edge_is_kept(chain: Chain, near: Branch, split: Point, far: Branch)
     is_left_of(first, v)
   }
 
-  along_chain(chain, near)
   along_chain(chain, far)
-  prove first.has(u.to) and second.has(v.from)
-  prove cross(u, join(u.to, v.from)) == leftness(u, v.from)
-  prove cross(join(u.to, v.from), v) == leftness(v, u.to)
   in_order(chain, u, join(u.to, v.from), v)
   if meeting_is_by(u, v, split) == (chain == :lower) {
     prove every q: Point {

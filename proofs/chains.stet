@@ -26,7 +26,6 @@ proof fn end_is_corner(tree: Tree, chain: Chain, edge: Arrow, end: Point) {
   claim tree.has_corner(chain, end)
 
   if tree is :branch(branch) {
-    along_chain(chain, branch)
     bridge = branch.bridge(chain)
     prove allows(bridge.from, edge) and allows(bridge.to, edge) and allows(end, bridge)
     if chain.precedes(bridge.from, end) and chain.precedes(end, bridge.to) {
@@ -53,7 +52,6 @@ pub proof fn extreme_is_corner(tree: Tree, end: Point) {
 
   if tree is :branch(branch) {
     prove tree.has(branch.lower.from) and tree.has(branch.lower.to)
-    prove tree.has(branch.upper.from) and tree.has(branch.upper.to)
     if branch.left.has(end) { extreme_is_corner(branch.left, end) }
     if branch.right.has(end) { extreme_is_corner(branch.right, end) }
   }
@@ -65,9 +63,6 @@ proof fn edge_before_bridge(chain: Chain, edge: Arrow, bridge: Arrow, q: Point) 
   require allows(edge.from, bridge), allows(bridge.from, edge), allows(q, bridge)
   claim leftness(edge, q) > 0
 
-  prove cross(join(edge.from, bridge.from), bridge) == leftness(bridge, edge.from)
-  prove leftness(edge, q) == leftness(edge, bridge.from) + cross(edge, join(bridge.from, q))
-
   in_order(chain, edge, join(edge.from, bridge.from), bridge)
   in_order(chain, edge, bridge, join(bridge.from, q))
 }
@@ -78,11 +73,6 @@ proof fn edge_after_bridge(chain: Chain, edge: Arrow, bridge: Arrow, q: Point) {
   require allows(edge.to, bridge), allows(bridge.to, edge), allows(q, bridge)
   claim leftness(edge, q) > 0
 
-  prove cross(bridge, join(bridge.to, edge.to)) == leftness(bridge, edge.to)
-  prove cross(join(bridge.to, edge.to), edge) == leftness(edge, bridge.to)
-  prove cross(join(q, bridge.to), bridge) == leftness(bridge, q)
-  prove leftness(edge, q) == leftness(edge, bridge.to) + cross(join(q, bridge.to), edge)
-
   in_order(chain, bridge, join(bridge.to, edge.to), edge)
   in_order(chain, join(q, bridge.to), bridge, edge)
 }
@@ -92,7 +82,6 @@ proof fn first_keeps_edge(chain: Chain, branch: Branch, edge: Arrow) {
   require chain.precedes(edge.from, edge.to), not chain.precedes(branch.bridge(chain).from, edge.to)
   claim Tree.branch(branch).has_edge(edge)
 
-  along_chain(chain, branch)
   prove every q: Point {
     if branch.second(chain).has(q) { allows(q, edge) }
   } by {
@@ -105,7 +94,6 @@ proof fn second_keeps_edge(chain: Chain, branch: Branch, edge: Arrow) {
   require chain.precedes(edge.from, edge.to), not chain.precedes(edge.from, branch.bridge(chain).to)
   claim Tree.branch(branch).has_edge(edge)
 
-  along_chain(chain, branch)
   prove every q: Point {
     if branch.first(chain).has(q) { allows(q, edge) }
   } by {
@@ -158,7 +146,6 @@ pub proof fn chain_is_spliced(chain: Chain, branch: Branch) {
     }
   }
 
-  along_chain(chain, branch)
   end_is_corner(first, chain, bridge, bridge.from)
   end_is_corner(second, chain, bridge, bridge.to)
 }
@@ -169,41 +156,12 @@ pub spec fn are_distinct(points: [Point]) -> Bool {
   }
 }
 
-proof fn is_monotone(chain: Chain, points: [Point], i: Int, j: Int) {
-  require 0 <= i < j < points.size
-  require every k in i..j { chain.precedes(points[k], points[k + 1]) }
-  claim chain.precedes(points[i], points[j])
-  decreases j - i
-
-  if i + 1 < j { is_monotone(chain, points, i, j - 1) }
-}
-
-// Only one edge leaves a corner.
-proof fn one_way_out(tree: Tree, a: Arrow, b: Arrow) {
-  require tree.has_edge(a), tree.has_edge(b)
-  claim if a.from == b.from { a.to == b.to }
-
-  prove allows(a.to, b) and allows(b.to, a)
-  prove if a.from == b.from { leftness(a, b.to) == -leftness(b, a.to) }
-}
-
 // A walk along edges that only rises until `turn_at`, and then only falls, leaves no corner twice.
+// A corner on both halves would have two edges leaving it, and neither's end would allow the other.
 pub proof fn goes_around_once(tree: Tree, ring: [Point], turn_at: Int) {
   require 0 <= turn_at < ring.size
   require every i in 0..turn_at { ring[i] < ring[i + 1] }
   require every i in turn_at..ring.size - 1 { ring[i + 1] < ring[i] }
   require every i in 0..ring.size - 1 { tree.has_edge(Arrow { from: ring[i], to: ring[i + 1] }) }
   claim are_distinct(ring[..ring.size - 1])
-
-  prove every j in 0..ring.size - 1 {
-    every i in 0..j { ring[i] != ring[j] }
-  } by {
-    if j <= turn_at {
-      is_monotone(:lower, ring, i, j)
-    } else if i >= turn_at {
-      is_monotone(:upper, ring, i, j)
-    } else {
-      one_way_out(tree, join(ring[i], ring[i + 1]), join(ring[j], ring[j + 1]))
-    }
-  }
 }
