@@ -15,3 +15,12 @@
 6. The farthest point, a line's crossing and a point's tangents are those that I'd find by looking
    at every point.
 7. An edit or a query stays fast however many points there are, and in whatever order they came.
+
+## Other rules
+- A change's lists are in no promised order, and no point is in both.
+- `apply` trusts that it's given the corners from just before the change. It doesn't check.
+- A line that grazes a corner enters and leaves there. One that runs along an edge enters at one of
+  its corners and leaves at the other.
+- If all the points are in line, the hull has no inside. A line across it enters by one edge and
+  leaves by the same edge reversed.
+- A tangent point may be both `left` and `right`, if the hull is one point or is seen end on.

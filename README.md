@@ -58,3 +58,18 @@ as an insert and then a removal.) A query takes O(log n), and `corners()` that m
 
 With a million points, bench/main.stet measured 2 to 7 µs for an edit, 0.1 to 5 µs for a query, and
 about 350 bytes for each point. Points that are 2^63 or more apart need big integers, which are slower.
+
+## What's proved
+These hold after any edits, for calls that return. The proofs are checked with Ints as keys.
+- `corners()` is exactly the hull of the keys' positions. Each corner is a position, none is listed
+  twice or is in line with its neighbors, and no position lies outside an edge.
+- An edit changes only its own key, and `keys_at` lists just the keys at a point. So a position
+  counts toward the hull until its last key is removed.
+- The tree stays balanced, with no path longer than 2 log₂ n + 1.
+- The two tests that the geometry rests on, of which way a turn goes and of where two lines meet,
+  are exact and never overflow.
+
+The reported changes, `apply`, `followed_by`, `farthest`, `crossing`, `tangents` and `locate` are only
+tested. They're compared with a slow model on generated edits, including the ends of Int's range, and
+the queries also on every subset of a 3 by 3 grid. That calls return without a panic, and how long
+they take, are only tested too, with 200,000 corners in test/large.stet.
