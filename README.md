@@ -56,7 +56,7 @@ edit takes O(log² n) time, plus O(log n) at most for each corner that comes or 
 as an insert and then a removal.) A query takes O(log n), and `corners()` that much for each corner.
 `apply` sorts the list that it's given, unless the change is empty.
 
-With a million points, bench/main.stet measured 2 to 7 µs for an edit, 0.1 to 5 µs for a query, and
+With a million points, bench/main.stet measured 2 to 7 µs for an edit, 0.1 to 6 µs for a query, and
 about 350 bytes for each point. Points that are 2^63 or more apart need big integers, which are slower.
 
 ## What's proved
