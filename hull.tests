@@ -162,6 +162,18 @@ test "a line cuts two edges, at exact fractions" {
   expect found.exit_point().1.to_float() == 11.0 / 6.0
 }
 
+test "a crossing below zero keeps its sign, in lowest terms and as a float" {
+  hull = hull_of([at(-4, -4), at(0, -4), at(0, 0), at(-4, 0)])
+  found = try hull.crossing(at(-5, -3), at(1, -2))
+  expect "{found.entry_point()} to {found.exit_point()}" == "(-4, -17/6) to (0, -13/6)"
+  (x, y) = found.entry_point()
+  expect x.to_float() == -4.0 and y.to_float() == -17.0 / 6.0
+
+  // A coordinate equals another of the same value, whether it came from an edge or a corner.
+  grazing = try hull.crossing(at(-5, -3), at(-4, -4))
+  expect grazing.entry_point() == (x, x)
+}
+
 test "a line may miss, graze a corner or run along an edge" {
   hull = hull_of(square)
   expect hull.crossing(at(5, 0), at(5, 1)) is none
@@ -180,7 +192,11 @@ test "a crossing matches the model's" (layout: Layout, cells: List<Cell>, a: Cel
     return
   }
 
-  found = hull_of(points).crossing(from, toward)
+  expect_same_crossing(hull_of(points), points, from, toward)
+}
+
+fn expect_same_crossing(hull: Hull<Int>, points: [Point], from: Point, toward: Point) {
+  found = hull.crossing(from, toward)
   expect found.map(it => (it.entry, it.exit)) == model.crossing(points, from, toward)
   if found is some(cut) {
     expect_at(cut.entry_point(), cut.entry, from, toward)
@@ -193,6 +209,11 @@ fn expect_at(place: (Fraction, Fraction), contact: Contact, from: Point, toward:
     :corner(point) => expect "{place}" == "{point}"
     :edge(edge) =>
       expect model.is_on_line(place, from, toward) and model.is_on_line(place, edge.from, edge.to)
+  }
+
+  for coordinate in [place.0, place.1] {
+    expect model.is_in_lowest_terms(coordinate)
+    expect model.is_nearest(coordinate.to_float(), coordinate)
   }
 }
 
@@ -248,8 +269,5 @@ fn expect_same_answers(hull: Hull<Int>, points: [Point], probe: Point, other: Po
   expect hull.locate(probe) == model.locate(points, probe)
   expect hull.tangents(probe) == model.tangents(points, probe)
   if probe != at(0, 0) { expect hull.farthest(probe) == model.farthest(points, probe) }
-  if probe != other {
-    found = hull.crossing(probe, other)
-    expect found.map(it => (it.entry, it.exit)) == model.crossing(points, probe, other)
-  }
+  if probe != other { expect_same_crossing(hull, points, probe, other) }
 }

@@ -101,3 +101,31 @@ pub fn is_on_line(place: (Fraction, Fraction), a: Point, b: Point) -> Bool {
   up = y.numerator.sub(y.denominator.mul_int(a.y)).mul(x.denominator)
   across.mul(gap(a.y, b.y)) == up.mul(gap(a.x, b.x))
 }
+
+// Whether the denominator is positive, and shares no factor with the numerator.
+pub fn is_in_lowest_terms(fraction: Fraction) -> Bool {
+  var a = copy fraction.numerator, b = copy fraction.denominator
+  while a.div_rem_floor(b) is some(division) {
+    a = b
+    b = division.remainder
+  }
+
+  fraction.denominator.sign() > 0 and a.to_int() == 1
+}
+
+// Whether a float is at least as near to a fraction as the floats on either side of it are.
+pub fn is_nearest(float: F64, fraction: Fraction) -> Bool {
+  if fraction.numerator.is_zero() or float == 0.0 {
+    return fraction.numerator.is_zero() and float.bits() == 0
+  }
+
+  [float.bits() - 1, float.bits() + 1].all(bits => {
+    scaled_error(float, fraction).compare(scaled_error(F64.from_bits(bits), fraction)) <= 0
+  })
+}
+
+// No coordinate but 0 is below 2^-130 in size, so 2^200 times its float is a whole number.
+fn scaled_error(float: F64, fraction: Fraction) -> Integer {
+  scaled = Integer.from_float(float * 2.0.powi(200)) else panic("a coordinate is finite")
+  scaled.mul(fraction.denominator).sub(fraction.numerator.shl(200)).abs()
+}
