@@ -17,6 +17,8 @@ Crossing is Equal
 
 // Returns none if the line misses. Its two points have to differ.
 pub fn find(tree: Tree, line: Arrow) -> Crossing? {
+  proved require tree.is_sound() and line.from != line.to
+
   backward = Arrow { from: line.to, to: line.from }
   right = rightmost(tree, line)
   left = rightmost(tree, backward)
@@ -32,6 +34,8 @@ pub fn find(tree: Tree, line: Arrow) -> Crossing? {
 // A line leaves the hull where the boundary first reaches it, on the way from the corner that's
 // farthest to the line's right to the one that's farthest to its left.
 fn exit_of(tree: Tree, line: Arrow, right: Point, left: Point) -> Contact {
+  proved require tree.is_sound() and line.from != line.to
+
   if line.side_of(right) == 0 { return :corner(right) }
 
   // That way starts on one chain and ends on the other.

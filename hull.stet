@@ -117,6 +117,16 @@ pub fn Hull.tangents(self, point: Point) -> Tangents? { outline.tangents(try @pl
 // The corner that's farthest in a direction, such as (0, 1) for the highest. Of two that are
 // equally far, it's the one on your left as you face that way. Returns none if the hull is empty.
 pub fn Hull.farthest(self, direction: Point) -> Point? fails NoDirection {
+  claim fails == (direction == Point { x: 0, y: 0 })
+  claim if succeeds and result is some(corner) { not @keys_at(corner).is_empty() }
+  claim if succeeds {
+    every key: K {
+      if @position_of(key) is some(point) {
+        result is some(corner) and is_as_far(corner, point, direction)
+      }
+    }
+  }
+
   if direction.x == 0 and direction.y == 0 { fail NoDirection {} }
 
   // This is the direction turned a quarter left, without negating a number that may be the least
@@ -130,4 +140,14 @@ pub fn Hull.farthest(self, direction: Point) -> Point? fails NoDirection {
 pub fn Hull.crossing(self, from: Point, toward: Point) -> Crossing? fails NoDirection {
   if from == toward { fail NoDirection {} }
   crossing.find(try @places.tree, Arrow { from, to: toward })
+}
+
+// The claims above are written in terms of these definitions, which are never compiled.
+
+// Whether a corner is farther in a direction than a point is, or else as far and no more to the
+// right.
+pub spec fn is_as_far(corner: Point, point: Point, direction: Point) -> Bool {
+  (x, y) = (corner.x - point.x, corner.y - point.y)
+  ahead = x * direction.x + y * direction.y
+  ahead > 0 or (ahead == 0 and y * direction.x - x * direction.y >= 0)
 }

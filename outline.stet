@@ -1,7 +1,12 @@
 // Reads the hull's boundary out of a tree's bridges.
 
-import ./geometry { Arrow, Point, turn }
-import ./tree { Chain, Tree, are_distinct, chain_is_spliced, extreme_is_corner, goes_around_once }
+part proofs/queries
+
+import ./geometry { Arrow, Point, cross, leftness, turn }
+import ./tree {
+  Chain, Tree, are_distinct, chain_is_spliced, extreme_is_corner, goes_around_once, join, in_order,
+  corner_is_point, has_edge_after, has_edge_before, edge_joins_corners,
+}
 
 pub type Location = inside | boundary | outside
 
@@ -38,6 +43,8 @@ pub fn corners(tree: Tree) -> List<Point> {
 
 // The corners that a point would hide if it were inserted. Returns none if it wouldn't be a corner.
 pub fn corners_hidden_by(tree: Tree, point: Point) -> List<Point>? {
+  proved require tree.is_sound()
+
   neighbors = try tangents(tree, point)
   corners_between(tree, neighbors.left, neighbors.right)
 }
@@ -70,6 +77,8 @@ fn chain_leaving(diagonal: Arrow, corner: Point) -> Chain {
 }
 
 pub fn locate(tree: Tree, point: Point) -> Location {
+  proved require tree.is_sound()
+
   if tree is :leaf(only) {
     return if only == point { :boundary } else { :outside }
   }
@@ -82,6 +91,8 @@ pub fn locate(tree: Tree, point: Point) -> Location {
 
 // Returns none unless the point is outside.
 pub fn tangents(tree: Tree, point: Point) -> Tangents? {
+  proved require tree.is_sound()
+
   if locate(tree, point) != :outside { return none }
 
   // These are the chains on which the boundary would arrive at the point, and leave it.
@@ -111,7 +122,22 @@ pub fn tangents(tree: Tree, point: Point) -> Tangents? {
 // The corner that's farthest to the right of a heading, or of two such, the one farther along it.
 // That's where the boundary first turns to the left of the heading.
 pub fn rightmost(tree: Tree, heading: Arrow) -> Point {
+  proved require tree.is_sound() and heading.from != heading.to
+  claim tree.has(result) and tree.has_corner(chain_along(heading), result)
+  claim every point: Point {
+    if tree.has(point) { is_as_far_right(result, point, heading) }
+  } by {
+    if tree.has(point) { is_rightmost_here(tree, heading, result, point) }
+  }
+
   first_corner(tree, chain_along(heading), edge => turn(heading, edge) > 0)
+}
+
+// Whether a corner is farther to the right of a heading than a point is, or else as far, and at
+// least as far along it.
+pub spec fn is_as_far_right(corner: Point, point: Point, heading: Arrow) -> Bool {
+  lead = cross(heading, join(corner, point))
+  lead > 0 or (lead == 0 and not chain_along(heading).precedes(corner, point))
 }
 
 // The chain on which an edge with this heading would lie.
@@ -121,11 +147,18 @@ pub fn chain_along(heading: Arrow) -> Chain {
 
 // The chain's first edge that gets as far along as the point. It's none if the chain ends before.
 fn edge_reaching(tree: Tree, chain: Chain, point: Point) -> Arrow? {
+  proved require tree.is_sound()
+
   first_edge(tree, chain, edge => not chain.precedes(edge.to, point))
 }
 
 // Where the chain's first matching edge starts, or where the chain ends if none matches.
 fn first_corner(tree: Tree, chain: Chain, matches: fn(Arrow) -> Bool) -> Point {
+  proved require tree.is_sound()
+  claim tree.has(result) and tree.has_corner(chain, result)
+  claim tree.has_none_before(chain, result) or says(matches, tree.edge_before(chain, result), false)
+  claim tree.has_none_after(chain, result) or says(matches, tree.edge_after(chain, result), true)
+
   first_edge(tree, chain, matches)?.from else end_of(tree, chain)
 }
 
@@ -134,14 +167,37 @@ fn first_corner(tree: Tree, chain: Chain, matches: fn(Arrow) -> Bool) -> Point {
 // A bridge low in the tree may be hidden by one above it. Such a bridge lies beyond an edge that
 // has already been tried, so it's passed over, and `matches` only sees edges of the whole hull.
 pub fn first_edge(tree: Tree, chain: Chain, matches: fn(Arrow) -> Bool) -> Arrow? {
+  proved require tree.is_sound()
+
+  // What's found matches, and the edge before it doesn't. If nothing is, the last edge doesn't.
+  spec stop = result?.from else end_of(tree, chain)
+  claim if result is some(edge) { tree.has_edge_on(chain, edge) and says(matches, edge, true) }
+  claim tree.has_none_before(chain, stop) or says(matches, tree.edge_before(chain, stop), false)
+  claim tree.has_corner(chain, stop)
+  claim if result is some(edge) { tree.edge_after(chain, stop) == edge }
+
+  spec least = start_of(tree, chain)
+  spec greatest = end_of(tree, chain)
+  proof extreme_is_corner(tree, least)
+  proof extreme_is_corner(tree, greatest)
   var node: read Tree = tree, passed: Point? = none, found: Arrow? = none
   while node is :branch(branch) {
+    invariant holds_stretch(node, tree, chain, passed else least, found?.from else greatest)
+    invariant tree.has_corner(chain, found?.from else greatest)
+    invariant if passed is some(start) { says(matches, tree.edge_before(chain, start), false) }
+    invariant if found is some(edge) {
+      tree.has_edge_on(chain, edge)
+        and says(matches, edge, true)
+        and tree.edge_after(chain, edge.from) == edge
+    }
+
+    proof stretch_is_split(branch, tree, chain, passed else least, found?.from else greatest)
     bridge = branch.bridge(chain)
     if passed is some(start) and not chain.precedes(start, bridge.to) {
       node = branch.second(chain)
     } else if found is some(edge) and not chain.precedes(bridge.from, edge.from) {
       node = branch.first(chain)
-    } else if matches(bridge) {
+    } else if ask(matches, bridge) {
       found = bridge
       node = branch.first(chain)
     } else {
@@ -154,6 +210,14 @@ pub fn first_edge(tree: Tree, chain: Chain, matches: fn(Arrow) -> Bool) -> Arrow
 
   found
 }
+
+// Whether a test returns this answer. One that uses big integers isn't otherwise known to return.
+spec fn says(matches: fn(Arrow) -> Bool, edge: Arrow, answer: Bool) -> Bool {
+  ask(matches, edge) returns _ and ask(matches, edge) == answer
+}
+
+// A claim can only ask whether a named function returns, so a test is called through this one.
+fn ask(matches: fn(Arrow) -> Bool, edge: Arrow) -> Bool { matches(edge) }
 
 fn start_of(tree: Tree, chain: Chain) -> Point {
   claim if tree.is_sound() {

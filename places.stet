@@ -64,5 +64,7 @@ pub fn Places.vacate(edit self, point: Point, key: K) -> Change {
 
 // Returns none if the point wouldn't be a corner.
 fn corners_hidden_by(tree: Tree?, point: Point) -> List<Point>? {
+  proved require if tree is some(root) { root.is_sound() }
+
   if tree is some(root) { outline.corners_hidden_by(root, point) } else { some([]) }
 }

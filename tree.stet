@@ -4,7 +4,7 @@
 // No hull is stored. A branch's chain is the start of one child's chain, then the bridge, and then
 // the end of the other child's chain.
 
-part proofs/bridges, proofs/chains
+part proofs/bridges, proofs/chains, proofs/edges
 
 import ./geometry { Arrow, Point, cross, leftness, meet_by, meeting_is_by }
 
@@ -330,7 +330,7 @@ spec fn lean_is_within(levels: Int, left: Tree, right: Tree) -> Bool {
   left.is_balanced() and right.is_balanced() and -levels <= left.height() - right.height() <= levels
 }
 
-spec fn Tree.depth(self) -> Int {
+pub spec fn Tree.depth(self) -> Int {
   :branch(branch) = self else return 0
   max(branch.left.depth(), branch.right.depth()) + 1
 }

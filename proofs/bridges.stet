@@ -18,7 +18,7 @@ proof fn vectors_in_order(chain: Chain, ux: Int, uy: Int, vx: Int, vy: Int, wx: 
   prove (ux * wy - uy * wx) * vx == (ux * vy - uy * vx) * wx + (vx * wy - vy * wx) * ux
 }
 
-proof fn in_order(chain: Chain, u: Arrow, v: Arrow, w: Arrow) {
+pub proof fn in_order(chain: Chain, u: Arrow, v: Arrow, w: Arrow) {
   require chain.precedes(u.from, u.to), chain.precedes(v.from, v.to), chain.precedes(w.from, w.to)
   claim if cross(u, v) >= 0 and cross(v, w) >= 0 { cross(u, w) >= 0 }
   claim if cross(u, v) > 0 and cross(v, w) >= 0 { cross(u, w) > 0 }
@@ -37,7 +37,7 @@ proof fn in_order(chain: Chain, u: Arrow, v: Arrow, w: Arrow) {
   }
 }
 
-spec fn join(from: Point, to: Point) -> Arrow { Arrow { from, to } }
+pub spec fn join(from: Point, to: Point) -> Arrow { Arrow { from, to } }
 
 // A point that's on or above a chord is on or above any line that the chord's ends are.
 proof fn above_chord(chain: Chain, line: Arrow, a: Point, q: Point, c: Point) {

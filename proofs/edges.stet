@@ -1,0 +1,148 @@
+// How the edges of a chain lie beside one another.
+
+part of tree
+
+// Whether an arrow is an edge of the hull, on the given chain.
+pub spec fn Tree.has_edge_on(self, chain: Chain, edge: Arrow) -> Bool {
+  @has_edge(edge) and chain.precedes(edge.from, edge.to)
+}
+
+pub spec fn Tree.is_corner(self, point: Point) -> Bool {
+  @has_corner(:lower, point) or @has_corner(:upper, point)
+}
+
+// Whether the chain reaches none of the tree's points before this one.
+pub spec fn Tree.has_none_before(self, chain: Chain, point: Point) -> Bool {
+  every other: Point {
+    if @has(other) { not chain.precedes(other, point) }
+  }
+}
+
+pub spec fn Tree.has_none_after(self, chain: Chain, point: Point) -> Bool {
+  every other: Point {
+    if @has(other) { not chain.precedes(point, other) }
+  }
+}
+
+// The chain's edge that starts at a point, or else passes it.
+pub spec fn Tree.edge_after(self, chain: Chain, point: Point) -> Arrow {
+  :branch(branch) = self else return join(point, point)
+  bridge = branch.bridge(chain)
+  is_early = chain.precedes(point, bridge.from)
+  if not is_early and chain.precedes(point, bridge.to) { return bridge }
+  if is_early == (chain == :lower) {
+    branch.left.edge_after(chain, point)
+  } else {
+    branch.right.edge_after(chain, point)
+  }
+}
+
+// The chain's edge that ends at a point, or else passes it.
+pub spec fn Tree.edge_before(self, chain: Chain, point: Point) -> Arrow {
+  :branch(branch) = self else return join(point, point)
+  bridge = branch.bridge(chain)
+  is_late = chain.precedes(bridge.to, point)
+  if not is_late and chain.precedes(bridge.from, point) { return bridge }
+  if is_late == (chain == :lower) {
+    branch.right.edge_before(chain, point)
+  } else {
+    branch.left.edge_before(chain, point)
+  }
+}
+
+// An edge never passes the end of another one that runs the same way.
+proof fn end_is_not_passed(chain: Chain, edge: Arrow, other: Arrow, end: Point) {
+  require chain.precedes(edge.from, edge.to), chain.precedes(other.from, other.to)
+  require other.has_end(end), allows(end, edge), allows(edge.from, other), allows(edge.to, other)
+  claim not (chain.precedes(edge.from, end) and chain.precedes(end, edge.to))
+
+  if chain.precedes(edge.from, end) and chain.precedes(end, edge.to) {
+    prove leftness(other, end) == 0
+    above_chord(chain, other, edge.from, end, edge.to)
+  }
+}
+
+// Two edges of a chain are the same, or else one ends before the other starts.
+pub proof fn edges_are_apart(tree: Tree, chain: Chain, a: Arrow, b: Arrow) {
+  require tree.has_edge_on(chain, a), tree.has_edge_on(chain, b)
+  claim a == b or not chain.precedes(b.from, a.to) or not chain.precedes(a.from, b.to)
+
+  end_is_not_passed(chain, a, b, b.from)
+  end_is_not_passed(chain, a, b, b.to)
+  end_is_not_passed(chain, b, a, a.from)
+  end_is_not_passed(chain, b, a, a.to)
+}
+
+pub proof fn corner_is_point(tree: Tree, chain: Chain, corner: Point) {
+  require tree.has_corner(chain, corner)
+  claim tree.has(corner)
+}
+
+// A chain has no gaps. It has an edge after each point from `low` up to `high`.
+pub proof fn has_edge_after(tree: Tree, chain: Chain, low: Point, point: Point, high: Point) {
+  spec edge = tree.edge_after(chain, point)
+
+  require tree.is_sound(), tree.has(low), tree.has(high)
+  require not chain.precedes(point, low), chain.precedes(point, high)
+
+  claim tree.has_edge_on(chain, edge)
+  claim not chain.precedes(point, edge.from) and chain.precedes(point, edge.to)
+  claim if tree.has_corner(chain, point) { edge.from == point }
+
+  if tree is :branch(branch) {
+    bridge = branch.bridge(chain)
+    along_chain(chain, branch)
+    if chain.precedes(point, bridge.from) {
+      has_edge_after(branch.first(chain), chain, low, point, bridge.from)
+      prove edge == branch.first(chain).edge_after(chain, point)
+      end_is_not_passed(chain, edge, bridge, bridge.from)
+      first_keeps_edge(chain, branch, edge)
+    } else if not chain.precedes(point, bridge.to) {
+      has_edge_after(branch.second(chain), chain, bridge.to, point, high)
+      prove edge == branch.second(chain).edge_after(chain, point)
+      end_is_not_passed(chain, edge, bridge, bridge.to)
+      second_keeps_edge(chain, branch, edge)
+    }
+  }
+}
+
+pub proof fn has_edge_before(tree: Tree, chain: Chain, low: Point, point: Point, high: Point) {
+  spec edge = tree.edge_before(chain, point)
+
+  require tree.is_sound(), tree.has(low), tree.has(high)
+  require chain.precedes(low, point), not chain.precedes(high, point)
+
+  claim tree.has_edge_on(chain, edge)
+  claim chain.precedes(edge.from, point) and not chain.precedes(edge.to, point)
+  claim if tree.has_corner(chain, point) { edge.to == point }
+
+  if tree is :branch(branch) {
+    bridge = branch.bridge(chain)
+    along_chain(chain, branch)
+    if chain.precedes(bridge.to, point) {
+      has_edge_before(branch.second(chain), chain, bridge.to, point, high)
+      prove edge == branch.second(chain).edge_before(chain, point)
+      end_is_not_passed(chain, edge, bridge, bridge.to)
+      second_keeps_edge(chain, branch, edge)
+    } else if not chain.precedes(bridge.from, point) {
+      has_edge_before(branch.first(chain), chain, low, point, bridge.from)
+      prove edge == branch.first(chain).edge_before(chain, point)
+      end_is_not_passed(chain, edge, bridge, bridge.from)
+      first_keeps_edge(chain, branch, edge)
+    }
+  }
+}
+
+// An edge joins two corners, and is the only one to leave the first or reach the second.
+pub proof fn edge_joins_corners(tree: Tree, chain: Chain, edge: Arrow) {
+  require tree.is_sound(), tree.has_edge_on(chain, edge)
+  claim tree.has_corner(chain, edge.from) and tree.has_corner(chain, edge.to)
+  claim tree.edge_after(chain, edge.from) == edge and tree.edge_before(chain, edge.to) == edge
+
+  end_is_corner(tree, chain, edge, edge.from)
+  end_is_corner(tree, chain, edge, edge.to)
+  has_edge_after(tree, chain, edge.from, edge.from, edge.to)
+  edges_are_apart(tree, chain, edge, tree.edge_after(chain, edge.from))
+  has_edge_before(tree, chain, edge.from, edge.to, edge.to)
+  edges_are_apart(tree, chain, edge, tree.edge_before(chain, edge.to))
+}

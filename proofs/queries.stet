@@ -1,0 +1,66 @@
+// Why the corner at which each search stops is right for all the points, and not just its
+// neighbors.
+
+part of outline
+
+proof fn is_rightmost_here(tree: Tree, heading: Arrow, corner: Point, point: Point) {
+  spec chain = chain_along(heading)
+
+  require tree.is_sound(), tree.has_corner(chain, corner), tree.has(point)
+  require heading.from != heading.to
+  require tree.has_none_before(chain, corner)
+    or cross(heading, tree.edge_before(chain, corner)) <= 0
+  require tree.has_none_after(chain, corner) or cross(heading, tree.edge_after(chain, corner)) > 0
+
+  claim is_as_far_right(corner, point, heading)
+
+  corner_is_point(tree, chain, corner)
+  if chain.precedes(corner, point) {
+    has_edge_after(tree, chain, corner, corner, point)
+    in_order(chain, heading, tree.edge_after(chain, corner), join(corner, point))
+  } else if chain.precedes(point, corner) {
+    has_edge_before(tree, chain, point, corner, corner)
+    in_order(chain, join(point, corner), tree.edge_before(chain, corner), heading)
+  }
+}
+
+// Whether a node's chain is the whole tree's, from one corner to another.
+spec fn holds_stretch(node: Tree, tree: Tree, chain: Chain, start: Point, end: Point) -> Bool {
+  node.is_sound()
+    and node.has_corner(chain, start)
+    and node.has_corner(chain, end)
+    and not chain.precedes(end, start)
+    and (every point: Point {
+      if node.has(point) { tree.has(point) }
+    })
+    and every edge: Arrow {
+      if is_step(node, chain, start, end, edge) { tree.has_edge(edge) }
+    }
+}
+
+// A stretch lies in one child, or else the bridge is an edge that splits it between the two.
+proof fn stretch_is_split(branch: tree.Branch, tree: Tree, chain: Chain, start: Point, end: Point) {
+  spec bridge = branch.bridge(chain)
+
+  require tree.is_sound(), holds_stretch(:branch(branch), tree, chain, start, end)
+
+  claim tree.has(bridge.from) and tree.has(bridge.to) and chain.precedes(bridge.from, bridge.to)
+  claim if not chain.precedes(start, bridge.to) {
+    holds_stretch(branch.second(chain), tree, chain, start, end)
+  } else if not chain.precedes(bridge.from, end) {
+    holds_stretch(branch.first(chain), tree, chain, start, end)
+  } else {
+    holds_stretch(branch.first(chain), tree, chain, start, bridge.from)
+      and holds_stretch(branch.second(chain), tree, chain, bridge.to, end)
+      and tree.has_edge_on(chain, bridge)
+      and tree.has_corner(chain, bridge.from)
+      and tree.edge_after(chain, bridge.from) == bridge
+      and tree.edge_before(chain, bridge.to) == bridge
+  }
+
+  chain_is_spliced(chain, branch)
+  if chain.precedes(start, bridge.to) and chain.precedes(bridge.from, end) {
+    prove is_step(:branch(branch), chain, start, end, bridge)
+    edge_joins_corners(tree, chain, bridge)
+  }
+}
