@@ -7,7 +7,7 @@ pub module
 
 import ./change
 import ./crossing
-import ./geometry
+import ./geometry { leftness }
 import ./outline
 import ./places { Places }
 import ./tree { allows, are_distinct }
@@ -107,6 +107,10 @@ pub fn Hull.corners(self) -> List<Point> {
 
 // Says whether a point is inside the hull, on its boundary or outside it.
 pub fn Hull.locate(self, point: Point) -> Location {
+  claim if @corners() returns ring {
+    (result != :outside) == is_within(point, ring) and (result == :inside) == is_inside(point, ring)
+  }
+
   if @places.tree is some(tree) { outline.locate(tree, point) } else { :outside }
 }
 
@@ -118,12 +122,16 @@ pub fn Hull.tangents(self, point: Point) -> Tangents? { outline.tangents(try @pl
 // equally far, it's the one on your left as you face that way. Returns none if the hull is empty.
 pub fn Hull.farthest(self, direction: Point) -> Point? fails NoDirection {
   claim fails == (direction == Point { x: 0, y: 0 })
-  claim if succeeds and result is some(corner) { not @keys_at(corner).is_empty() }
+  claim if succeeds and result is some(corner) and @corners() returns ring { ring.has(corner) }
   claim if succeeds {
     every key: K {
       if @position_of(key) is some(point) {
         result is some(corner) and is_as_far(corner, point, direction)
       }
+    }
+  } by {
+    if result is some(corner) and @position_of(key) is some(point) {
+      rightmost_is_farthest(corner, point, direction)
     }
   }
 
@@ -150,4 +158,19 @@ pub spec fn is_as_far(corner: Point, point: Point, direction: Point) -> Bool {
   (x, y) = (corner.x - point.x, corner.y - point.y)
   ahead = x * direction.x + y * direction.y
   ahead > 0 or (ahead == 0 and y * direction.x - x * direction.y >= 0)
+}
+
+proof fn rightmost_is_farthest(corner: Point, point: Point, direction: Point) {
+  spec heading = Arrow { from: Point { x: direction.y, y: 0 }, to: Point { x: 0, y: direction.x } }
+  claim if outline.is_as_far_right(corner, point, heading) { is_as_far(corner, point, direction) }
+}
+
+// Whether a point is inside a convex polygon, or on its boundary.
+pub spec fn is_within(point: Point, ring: [Point]) -> Bool {
+  ring.size > 0 and every i in 0..ring.size { allows(point, outline.edge_from(ring, i)) }
+}
+
+// Whether a point is strictly inside a convex polygon.
+pub spec fn is_inside(point: Point, ring: [Point]) -> Bool {
+  ring.size > 0 and every i in 0..ring.size { leftness(outline.edge_from(ring, i), point) > 0 }
 }

@@ -5,7 +5,8 @@ part proofs/queries
 import ./geometry { Arrow, Point, cross, leftness, turn }
 import ./tree {
   Chain, Tree, are_distinct, chain_is_spliced, extreme_is_corner, goes_around_once, join, in_order,
-  corner_is_point, has_edge_after, has_edge_before, edge_joins_corners,
+  corner_is_point, has_edge_after, has_edge_before, edge_joins_corners, edge_leaves_corner,
+  spanned_point_is_allowed, point_past_end_is_outside,
 }
 
 pub type Location = inside | boundary | outside
@@ -24,14 +25,17 @@ pub fn corners(tree: Tree) -> List<Point> {
 
   claim every i in 0..result.size { tree.has_edge(edge_from(result, i)) }
   claim are_distinct(result)
+  claim every point: Point { result.has(point) == tree.is_corner(point) }
+  claim lists_edges(tree, result) by { lists_every_edge(tree, result) }
 
   least = start_of(tree, :lower)
   greatest = end_of(tree, :lower)
   var found: List<Point> = [least]
-  if least == greatest { return found }
-
   proof extreme_is_corner(tree, least)
   proof extreme_is_corner(tree, greatest)
+  proof corners_are_points(tree)
+  if least == greatest { return found }
+
   push_corners(tree, :lower, least, greatest, edit found)
   spec turn_at = found.size - 1
   push_corners(tree, :upper, greatest, least, edit found)
@@ -78,13 +82,19 @@ fn chain_leaving(diagonal: Arrow, corner: Point) -> Chain {
 
 pub fn locate(tree: Tree, point: Point) -> Location {
   proved require tree.is_sound()
+  claim (result != :outside) == tree.covers(point)
+  claim (result == :inside) == tree.surrounds(point)
 
   if tree is :leaf(only) {
+    prove tree.has_edge(join(only, only))
     return if only == point { :boundary } else { :outside }
   }
 
+  proof point_past_end_is_outside(tree, start_of(tree, :lower), end_of(tree, :lower), point)
   lower = edge_reaching(tree, :lower, point) else return :outside
   upper = edge_reaching(tree, :upper, point) else return :outside
+  proof spanned_point_is_allowed(tree, :lower, lower, point)
+  proof spanned_point_is_allowed(tree, :upper, upper, point)
   side = min(lower.side_of(point), upper.side_of(point))
   if side > 0 { :inside } else if side == 0 { :boundary } else { :outside }
 }
@@ -148,8 +158,18 @@ pub fn chain_along(heading: Arrow) -> Chain {
 // The chain's first edge that gets as far along as the point. It's none if the chain ends before.
 fn edge_reaching(tree: Tree, chain: Chain, point: Point) -> Arrow? {
   proved require tree.is_sound()
+  claim if result is some(edge) {
+    tree.has_edge_on(chain, edge)
+      and not chain.precedes(edge.to, point)
+      and (chain.precedes(edge.from, point) or tree.has_none_before(chain, edge.from))
+  } else {
+    tree is :leaf(_) or chain.precedes(end_of(tree, chain), point)
+  }
 
-  first_edge(tree, chain, edge => not chain.precedes(edge.to, point))
+  found = first_edge(tree, chain, edge => not chain.precedes(edge.to, point))
+  proof has_edge_into(tree, chain, found?.from else end_of(tree, chain))
+  proof if tree is :branch(branch) { chain_is_spliced(chain, branch) }
+  found
 }
 
 // Where the chain's first matching edge starts, or where the chain ends if none matches.
@@ -248,6 +268,15 @@ fn push_corners(tree: Tree, chain: Chain, start: Point, end: Point, edit found: 
     }
   }
 
+  claim if tree.is_sound()
+      and tree.has_corner(chain, start)
+      and tree.has_corner(chain, end)
+      and not chain.precedes(end, start) {
+    every point: Point {
+      found.has(point) == ((old found).has(point) or is_passed(tree, chain, start, end, point))
+    }
+  }
+
   if start == end { return }
   :branch(branch) = tree else panic("a tree with two corners is a branch")
   proof if tree.is_sound() { chain_is_spliced(chain, branch) }
@@ -269,6 +298,11 @@ spec fn is_step(tree: Tree, chain: Chain, start: Point, end: Point, edge: Arrow)
     and chain.precedes(edge.from, edge.to)
     and not chain.precedes(edge.from, start)
     and not chain.precedes(end, edge.to)
+}
+
+// Whether a point is a corner of the chain, after `start` and no later than `end`.
+spec fn is_passed(tree: Tree, chain: Chain, start: Point, end: Point, point: Point) -> Bool {
+  tree.has_corner(chain, point) and chain.precedes(start, point) and not chain.precedes(end, point)
 }
 
 // The edge that leaves a polygon's corner.

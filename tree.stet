@@ -284,6 +284,20 @@ pub spec fn Tree.has_edge(self, edge: Arrow) -> Bool {
   }
 }
 
+// Whether a point is inside the hull or on its boundary.
+pub spec fn Tree.covers(self, point: Point) -> Bool {
+  every edge: Arrow {
+    if @has_edge(edge) { allows(point, edge) }
+  }
+}
+
+// Whether a point is strictly inside the hull.
+pub spec fn Tree.surrounds(self, point: Point) -> Bool {
+  every edge: Arrow {
+    if @has_edge(edge) { leftness(edge, point) > 0 }
+  }
+}
+
 // Whether every branch has its points on the right sides of its split, and true bridges.
 pub spec fn Tree.is_sound(self) -> Bool {
   :branch(branch) = self else return true

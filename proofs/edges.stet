@@ -146,3 +146,56 @@ pub proof fn edge_joins_corners(tree: Tree, chain: Chain, edge: Arrow) {
   has_edge_before(tree, chain, edge.from, edge.to, edge.to)
   edges_are_apart(tree, chain, edge, tree.edge_before(chain, edge.to))
 }
+
+pub proof fn edge_leaves_corner(tree: Tree, edge: Arrow) {
+  require tree.is_sound(), tree.has_edge(edge)
+  claim tree.is_corner(edge.from) and tree.is_corner(edge.to)
+
+  if edge.from == edge.to {
+    extreme_is_corner(tree, edge.from)
+  } else {
+    edge_joins_corners(tree, if edge.from < edge.to { :lower } else { :upper }, edge)
+  }
+}
+
+// Of a chain's edges, the one that passes a point decides which side of the chain it's on.
+pub proof fn spanned_point_is_allowed(tree: Tree, chain: Chain, edge: Arrow, point: Point) {
+  require tree.has_edge_on(chain, edge)
+  require not chain.precedes(point, edge.from), not chain.precedes(edge.to, point)
+  claim every other: Arrow {
+    if tree.has_edge_on(chain, other) and leftness(edge, point) >= 0 {
+      allows(point, other) and (leftness(edge, point) == 0 or leftness(other, point) > 0)
+    }
+  } by {
+    if tree.has_edge_on(chain, other) and leftness(edge, point) >= 0 and not edge.has_end(point) {
+      edges_are_apart(tree, chain, edge, other)
+      if not chain.precedes(edge.from, other.to) { edge_before_bridge(chain, other, edge, point) }
+      if not chain.precedes(other.from, edge.to) { edge_after_bridge(chain, other, edge, point) }
+    }
+  }
+}
+
+// If a point lies past either end of the hull, one of the two edges at that end doesn't allow it.
+pub proof fn point_past_end_is_outside(tree: Tree, least: Point, greatest: Point, point: Point) {
+  require tree.is_sound(), tree.has(least), tree.has(greatest)
+  require tree.has_none_before(:lower, least), tree.has_none_after(:lower, greatest)
+  claim least <= point <= greatest or not (tree.covers(point) or tree.surrounds(point))
+
+  if least == greatest {
+    prove tree.has_edge(join(least, least))
+  } else if not (least <= point <= greatest) {
+    (chain, start, end) = if point < least {
+      (Chain.upper, greatest, least)
+    } else {
+      (Chain.lower, least, greatest)
+    }
+
+    has_edge_before(tree, chain, start, end, end)
+    has_edge_after(tree, chain.opposite(), end, end, start)
+    arriving = tree.edge_before(chain, end)
+    leaving = tree.edge_after(chain.opposite(), end)
+    prove arriving.to == end and leaving.from == end and allows(leaving.to, arriving)
+    in_order(chain, arriving, join(end, point), join(leaving.to, end))
+    prove not (allows(point, arriving) and allows(point, leaving))
+  }
+}

@@ -64,3 +64,53 @@ proof fn stretch_is_split(branch: tree.Branch, tree: Tree, chain: Chain, start: 
     edge_joins_corners(tree, chain, bridge)
   }
 }
+
+proof fn corners_are_points(tree: Tree) {
+  claim every point: Point {
+    if tree.is_corner(point) { tree.has(point) }
+  } by {
+    if tree.has_corner(:lower, point) { corner_is_point(tree, :lower, point) }
+    if tree.has_corner(:upper, point) { corner_is_point(tree, :upper, point) }
+  }
+}
+
+// An edge reaches each of a chain's corners but its first.
+pub proof fn has_edge_into(tree: Tree, chain: Chain, corner: Point) {
+  spec edge = tree.edge_before(chain, corner)
+
+  require tree.is_sound(), tree.has_corner(chain, corner)
+
+  claim tree.has(corner)
+  claim tree.has_none_before(chain, corner) or (tree.has_edge_on(chain, edge) and edge.to == corner)
+
+  corner_is_point(tree, chain, corner)
+  start = start_of(tree, chain)
+  if chain.precedes(start, corner) { has_edge_before(tree, chain, start, corner, corner) }
+}
+
+spec fn lists_edges(tree: Tree, ring: [Point]) -> Bool {
+  every edge: Arrow {
+    if tree.has_edge(edge) {
+      any i in 0..ring.size { edge_from(ring, i) == edge }
+    }
+  }
+}
+
+// Only one edge leaves a corner, so a list of all the corners has all the edges.
+proof fn lists_every_edge(tree: Tree, ring: [Point]) {
+  require tree.is_sound()
+  require every point: Point { ring.has(point) == tree.is_corner(point) }
+  require every i in 0..ring.size { tree.has_edge(edge_from(ring, i)) }
+  claim lists_edges(tree, ring)
+
+  prove every edge: Arrow {
+    if tree.has_edge(edge) {
+      any i in 0..ring.size { edge_from(ring, i) == edge }
+    }
+  } by {
+    if tree.has_edge(edge) {
+      edge_leaves_corner(tree, edge)
+      if ring.find(edge.from) is some(i) { prove edge_from(ring, i) == edge }
+    }
+  }
+}
