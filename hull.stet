@@ -116,7 +116,22 @@ pub fn Hull.locate(self, point: Point) -> Location {
 
 // The corners where the two tangents from an outside point touch the hull. Returns none if the
 // point isn't outside, or if the hull is empty.
-pub fn Hull.tangents(self, point: Point) -> Tangents? { outline.tangents(try @places.tree, point) }
+pub fn Hull.tangents(self, point: Point) -> Tangents? {
+  claim if @corners() returns ring {
+    (result is none) == (ring.is_empty() or is_within(point, ring))
+      and if result is some(seen) { ring.has(seen.left) and ring.has(seen.right) }
+  }
+
+  // No position is beyond either tangent, or behind the corner that it touches.
+  claim every key: K {
+    if result is some(seen) and @position_of(key) is some(position) {
+      allows(position, Arrow { from: seen.left, to: point })
+        and allows(position, Arrow { from: point, to: seen.right })
+    }
+  }
+
+  outline.tangents(try @places.tree, point)
+}
 
 // The corner that's farthest in a direction, such as (0, 1) for the highest. Of two that are
 // equally far, it's the one on your left as you face that way. Returns none if the hull is empty.

@@ -4,9 +4,9 @@ part proofs/queries
 
 import ./geometry { Arrow, Point, cross, leftness, turn }
 import ./tree {
-  Chain, Tree, are_distinct, chain_is_spliced, extreme_is_corner, goes_around_once, join, in_order,
-  corner_is_point, has_edge_after, has_edge_before, edge_joins_corners, edge_leaves_corner,
-  spanned_point_is_allowed, point_past_end_is_outside,
+  Chain, Tree, allows, are_distinct, chain_is_spliced, extreme_is_corner, goes_around_once, join,
+  in_order, corner_is_point, has_edge_after, has_edge_before, edge_joins_corners,
+  edge_leaves_corner, spanned_point_is_allowed, point_past_end_is_outside,
 }
 
 pub type Location = inside | boundary | outside
@@ -102,6 +102,8 @@ pub fn locate(tree: Tree, point: Point) -> Location {
 // Returns none unless the point is outside.
 pub fn tangents(tree: Tree, point: Point) -> Tangents? {
   proved require tree.is_sound()
+  claim (result is none) == tree.covers(point)
+  claim if result is some(seen) { are_tangents(tree, point, seen) }
 
   if locate(tree, point) != :outside { return none }
 
@@ -109,23 +111,38 @@ pub fn tangents(tree: Tree, point: Point) -> Tangents? {
   (arriving, leaving) = if point < start_of(tree, :lower) {
     (Chain.upper, Chain.lower)
   } else if edge_reaching(tree, :lower, point) is some(edge) {
+    proof outside_is_beyond(tree, edge, point)
     if edge.side_of(point) < 0 { (Chain.lower, Chain.lower) } else { (Chain.upper, Chain.upper) }
   } else {
     (Chain.lower, Chain.upper)
   }
 
+  prove is_beyond(tree, arriving, point) and not tree.has_none_before(arriving, point)
+  prove is_beyond(tree, leaving, point) and not tree.has_none_after(leaving, point)
+
   // The edges that would survive are those that have the point on their left.
-  Tangents {
-    left: first_corner(
-      tree,
-      arriving,
-      edge => not arriving.precedes(edge.to, point) or edge.side_of(point) <= 0,
-    ),
-    right: first_corner(
-      tree,
-      leaving,
-      edge => leaving.precedes(point, edge.from) and edge.side_of(point) > 0,
-    ),
+  left = first_corner(
+    tree,
+    arriving,
+    edge => not arriving.precedes(edge.to, point) or edge.side_of(point) <= 0,
+  )
+  right = first_corner(
+    tree,
+    leaving,
+    edge => leaving.precedes(point, edge.from) and edge.side_of(point) > 0,
+  )
+  proof left_tangent_is_here(tree, arriving, point, left)
+  proof right_tangent_is_here(tree, leaving, point, right)
+  Tangents { left, right }
+}
+
+// Whether every point allows the arrows from the left corner to the viewer, and on to the right
+// one.
+pub spec fn are_tangents(tree: Tree, viewer: Point, seen: Tangents) -> Bool {
+  tree.is_corner(seen.left) and tree.is_corner(seen.right) and every point: Point {
+    if tree.has(point) {
+      allows(point, join(seen.left, viewer)) and allows(point, join(viewer, seen.right))
+    }
   }
 }
 

@@ -114,3 +114,109 @@ proof fn lists_every_edge(tree: Tree, ring: [Point]) {
     }
   }
 }
+
+// An edge leaves each of a chain's corners but its last.
+proof fn has_edge_out_of(tree: Tree, chain: Chain, corner: Point) {
+  spec edge = tree.edge_after(chain, corner)
+
+  require tree.is_sound(), tree.has_corner(chain, corner)
+
+  claim tree.has(corner)
+  claim tree.has_none_after(chain, corner)
+    or (tree.has_edge_on(chain, edge) and edge.from == corner)
+
+  corner_is_point(tree, chain, corner)
+  end = end_of(tree, chain)
+  if chain.precedes(corner, end) { has_edge_after(tree, chain, corner, corner, end) }
+}
+
+// Whether a point is on the outer side of any edge of the chain that passes it.
+spec fn is_beyond(tree: Tree, chain: Chain, point: Point) -> Bool {
+  every edge: Arrow {
+    if tree.has_edge_on(chain, edge)
+        and not chain.precedes(point, edge.from)
+        and not chain.precedes(edge.to, point) {
+      leftness(edge, point) < 0
+    }
+  }
+}
+
+// An outside point that's between the hull's ends is below the lower chain, or above the upper.
+proof fn outside_is_beyond(tree: Tree, lower: Arrow, point: Point) {
+  spec chain = if leftness(lower, point) < 0 { Chain.lower } else { Chain.upper }
+
+  require tree.has_edge_on(:lower, lower), lower.from <= point <= lower.to, not tree.covers(point)
+
+  claim is_beyond(tree, chain, point)
+
+  spanned_point_is_allowed(tree, :lower, lower, point)
+  prove every edge: Arrow {
+    if tree.has_edge_on(chain, edge)
+        and not chain.precedes(point, edge.from)
+        and not chain.precedes(edge.to, point) {
+      leftness(edge, point) < 0
+    }
+  } by {
+    spanned_point_is_allowed(tree, chain, edge, point)
+  }
+}
+
+proof fn left_tangent_is_here(tree: Tree, chain: Chain, viewer: Point, corner: Point) {
+  spec before = tree.edge_before(chain, corner)
+  spec after = tree.edge_after(chain, corner)
+
+  require tree.is_sound(), tree.has_corner(chain, corner)
+  require is_beyond(tree, chain, viewer), not tree.has_none_before(chain, viewer)
+  require tree.has_none_before(chain, corner)
+    or (chain.precedes(before.to, viewer) and leftness(before, viewer) > 0)
+  require tree.has_none_after(chain, corner)
+    or not chain.precedes(after.to, viewer)
+    or leftness(after, viewer) <= 0
+
+  claim every point: Point {
+    if tree.has(point) { allows(point, join(corner, viewer)) }
+  } by {
+    has_edge_into(tree, chain, corner)
+    has_edge_out_of(tree, chain, corner)
+    prove chain.precedes(corner, viewer)
+    if tree.has(point) and chain.precedes(corner, point) {
+      prove allows(point, after) and after.from == corner
+      prove leftness(after, viewer) < 0
+        or (leftness(after, viewer) == 0 and chain.precedes(after.to, viewer))
+      in_order(chain, join(corner, viewer), after, join(corner, point))
+    } else if tree.has(point) and chain.precedes(point, corner) {
+      prove allows(point, before) and before.to == corner
+      in_order(chain, join(point, corner), before, join(corner, viewer))
+    }
+  }
+}
+
+proof fn right_tangent_is_here(tree: Tree, chain: Chain, viewer: Point, corner: Point) {
+  spec before = tree.edge_before(chain, corner)
+  spec after = tree.edge_after(chain, corner)
+
+  require tree.is_sound(), tree.has_corner(chain, corner)
+  require is_beyond(tree, chain, viewer), not tree.has_none_after(chain, viewer)
+  require tree.has_none_before(chain, corner)
+    or not chain.precedes(viewer, before.from)
+    or leftness(before, viewer) <= 0
+  require tree.has_none_after(chain, corner)
+    or (chain.precedes(viewer, after.from) and leftness(after, viewer) > 0)
+
+  claim every point: Point {
+    if tree.has(point) { allows(point, join(viewer, corner)) }
+  } by {
+    has_edge_into(tree, chain, corner)
+    has_edge_out_of(tree, chain, corner)
+    prove chain.precedes(viewer, corner)
+    if tree.has(point) and chain.precedes(corner, point) {
+      prove allows(point, after) and after.from == corner
+      in_order(chain, join(viewer, corner), after, join(corner, point))
+    } else if tree.has(point) and chain.precedes(point, corner) {
+      prove allows(point, before) and before.to == corner
+      prove leftness(before, viewer) < 0
+        or (leftness(before, viewer) == 0 and chain.precedes(viewer, before.from))
+      in_order(chain, join(point, corner), before, join(viewer, corner))
+    }
+  }
+}
