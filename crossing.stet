@@ -1,9 +1,13 @@
 // Where a line crosses the hull.
 
+part proofs/exits
+
 import big { Integer }
-import ./geometry { Arrow, Point, big_cross }
-import ./outline { chain_along, end_of, first_edge, rightmost }
-import ./tree { Tree }
+import ./geometry { Arrow, Point, big_cross, cross, leftness }
+import ./outline { chain_along, end_of, first_edge, has_edge_into, is_as_far_right, rightmost }
+import ./tree {
+  Tree, corner_is_not_passed, crosses_are_related, edge_leaves_corner, in_order, join,
+}
 
 // A place on the boundary: a corner, or somewhere strictly between an edge's ends. Edges point
 // counterclockwise.
@@ -18,10 +22,17 @@ Crossing is Equal
 // Returns none if the line misses. Its two points have to differ.
 pub fn find(tree: Tree, line: Arrow) -> Crossing? {
   proved require tree.is_sound() and line.from != line.to
+  claim if result is some(found) {
+    is_exit(tree, line, found.exit) and is_exit(tree, join(line.to, line.from), found.entry)
+  } else {
+    is_all_left(tree, line) or is_all_left(tree, join(line.to, line.from))
+  }
 
   backward = Arrow { from: line.to, to: line.from }
   right = rightmost(tree, line)
   left = rightmost(tree, backward)
+  proof rightmost_is_least_left(tree, line, right)
+  proof rightmost_is_least_left(tree, backward, left)
   if line.side_of(right) > 0 or line.side_of(left) < 0 { return none }
 
   Crossing {
@@ -35,20 +46,66 @@ pub fn find(tree: Tree, line: Arrow) -> Crossing? {
 // farthest to the line's right to the one that's farthest to its left.
 fn exit_of(tree: Tree, line: Arrow, right: Point, left: Point) -> Contact {
   proved require tree.is_sound() and line.from != line.to
+  proved require tree.has(right) and tree.has_corner(chain_along(line), right)
+  proved require tree.has(left) and tree.has_corner(chain_along(line).opposite(), left)
+  proved require leftness(line, right) <= 0 <= leftness(line, left)
+  proved require every point: Point {
+    if tree.has(point) { is_as_far_right(right, point, line) }
+  }
 
-  if line.side_of(right) == 0 { return :corner(right) }
+  claim is_exit(tree, line, result)
+
+  if line.side_of(right) == 0 {
+    proof leaves_at_rightmost(tree, line, right)
+    return :corner(right)
+  }
 
   // That way starts on one chain and ends on the other.
   near = chain_along(line)
   far = near.opposite()
   found = if line.side_of(end_of(tree, near)) >= 0 {
-    first_edge(tree, near, edge => near.precedes(right, edge.to) and line.side_of(edge.to) >= 0)
+    first =
+      first_edge(tree, near, edge => near.precedes(right, edge.to) and line.side_of(edge.to) >= 0)
+    proof has_edge_into(tree, near, first?.from else end_of(tree, near))
+    proof if first is some(edge) { corner_is_not_passed(tree, near, edge, right) }
+    prove first is some(edge) and is_reaching(tree, line, edge)
+    first
   } else {
-    first_edge(tree, far, edge => far.precedes(left, edge.to) or line.side_of(edge.to) >= 0)
+    first = first_edge(tree, far, edge => far.precedes(left, edge.to) or line.side_of(edge.to) >= 0)
+    proof has_edge_into(tree, far, first?.from else end_of(tree, far))
+    proof if first is some(edge) { corner_is_not_passed(tree, far, edge, left) }
+    prove first is some(edge) and is_reaching(tree, line, edge)
+    first
   }
 
   reaching = found else panic("the boundary goes from one side of the line to the other")
+  proof if leftness(line, reaching.to) == 0 { leaves_at_edge_end(tree, line, reaching) }
   if line.side_of(reaching.to) == 0 { :corner(reaching.to) } else { :edge(reaching) }
+}
+
+// Whether a line leaves the hull at this place. Where it enters, the reversed line leaves.
+pub spec fn is_exit(tree: Tree, line: Arrow, contact: Contact) -> Bool {
+  match contact {
+    :edge(edge) => tree.has_edge(edge) and leftness(line, edge.from) < 0 < leftness(line, edge.to)
+    :corner(corner) => tree.is_corner(corner) and leftness(line, corner) == 0 and every a: Point {
+      every b: Point {
+        if tree.has(a) and tree.has(b) { meets_line_by(line, corner, a, b) }
+      }
+    }
+  }
+}
+
+// Whether `a`, if it's on the line, or the segment from `a` to `b`, if it crosses from the line's
+// right to its left, meets the line no later than at `mark`.
+pub spec fn meets_line_by(line: Arrow, mark: Point, a: Point, b: Point) -> Bool {
+  if leftness(line, a) == 0 { return not chain_along(line).precedes(mark, a) }
+  not (leftness(line, a) < 0 < leftness(line, b)) or leftness(join(a, b), mark) <= 0
+}
+
+pub spec fn is_all_left(tree: Tree, line: Arrow) -> Bool {
+  every point: Point {
+    if tree.has(point) { leftness(line, point) > 0 }
+  }
 }
 
 // The coordinates of `entry`, as (x, y).

@@ -161,6 +161,16 @@ pub fn Hull.farthest(self, direction: Point) -> Point? fails NoDirection {
 // Where the endless line through two points enters the hull and leaves it, as it heads from the
 // first point toward the second. Returns none if it misses.
 pub fn Hull.crossing(self, from: Point, toward: Point) -> Crossing? fails NoDirection {
+  spec line = Arrow { from, to: toward }
+  spec backward = Arrow { from: toward, to: from }
+  claim fails == (from == toward)
+  claim if succeeds and result is some(found) and @corners() returns ring {
+    leaves_at(found.exit, line, ring) and leaves_at(found.entry, backward, ring)
+  }
+
+  // A line only misses if all the positions are on one side of it.
+  claim if succeeds and result is none { @is_all_left_of(line) or @is_all_left_of(backward) }
+
   if from == toward { fail NoDirection {} }
   crossing.find(try @places.tree, Arrow { from, to: toward })
 }
@@ -188,4 +198,22 @@ pub spec fn is_within(point: Point, ring: [Point]) -> Bool {
 // Whether a point is strictly inside a convex polygon.
 pub spec fn is_inside(point: Point, ring: [Point]) -> Bool {
   ring.size > 0 and every i in 0..ring.size { leftness(outline.edge_from(ring, i), point) > 0 }
+}
+
+spec fn Hull.is_all_left_of(self, line: Arrow) -> Bool {
+  every key: K {
+    if @position_of(key) is some(point) { leftness(line, point) > 0 }
+  }
+}
+
+// Whether a line leaves a convex polygon at this place: across an edge that runs from its right to
+// its left, or at a corner that's the last of the polygon to meet it.
+pub spec fn leaves_at(contact: Contact, line: Arrow, ring: [Point]) -> Bool {
+  match contact {
+    :edge(edge) => leftness(line, edge.from) < 0 < leftness(line, edge.to)
+      and any i in 0..ring.size { outline.edge_from(ring, i) == edge }
+    :corner(corner) => ring.has(corner) and leftness(line, corner) == 0 and every a in ring {
+      every b in ring { crossing.meets_line_by(line, corner, a, b) }
+    }
+  }
 }

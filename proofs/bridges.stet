@@ -37,6 +37,11 @@ pub proof fn in_order(chain: Chain, u: Arrow, v: Arrow, w: Arrow) {
   }
 }
 
+// Any three vectors in a plane are dependent, which ties together the turns among four.
+pub proof fn crosses_are_related(a: Arrow, b: Arrow, c: Arrow, d: Arrow) {
+  claim cross(a, b) * cross(c, d) == cross(a, c) * cross(b, d) - cross(a, d) * cross(b, c)
+}
+
 pub spec fn join(from: Point, to: Point) -> Arrow { Arrow { from, to } }
 
 // A point that's on or above a chord is on or above any line that the chord's ends are.

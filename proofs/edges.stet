@@ -147,6 +147,18 @@ pub proof fn edge_joins_corners(tree: Tree, chain: Chain, edge: Arrow) {
   edges_are_apart(tree, chain, edge, tree.edge_before(chain, edge.to))
 }
 
+// An edge that ends after a corner doesn't start before it.
+pub proof fn corner_is_not_passed(tree: Tree, chain: Chain, edge: Arrow, corner: Point) {
+  require tree.is_sound(), tree.has_edge_on(chain, edge), tree.has_corner(chain, corner)
+  claim if chain.precedes(corner, edge.to) { not chain.precedes(edge.from, corner) }
+
+  if chain.precedes(corner, edge.to) {
+    corner_is_point(tree, chain, corner)
+    has_edge_after(tree, chain, corner, corner, edge.to)
+    edges_are_apart(tree, chain, edge, tree.edge_after(chain, corner))
+  }
+}
+
 pub proof fn edge_leaves_corner(tree: Tree, edge: Arrow) {
   require tree.is_sound(), tree.has_edge(edge)
   claim tree.is_corner(edge.from) and tree.is_corner(edge.to)
