@@ -16,6 +16,7 @@ pub type Contact = corner(Point) | edge(Arrow)
 // Where a line first meets the hull, and where it last does. A line that grazes a corner has that
 // as both, and one that runs along an edge has the edge's two corners.
 pub type Crossing { line: Arrow, pub readonly entry: Contact, pub readonly exit: Contact }
+  claim is_cut(@entry, @line) and is_cut(@exit, @line)
 
 Crossing is Equal
 
@@ -23,7 +24,9 @@ Crossing is Equal
 pub fn find(tree: Tree, line: Arrow) -> Crossing? {
   proved require tree.is_sound() and line.from != line.to
   claim if result is some(found) {
-    is_exit(tree, line, found.exit) and is_exit(tree, join(line.to, line.from), found.entry)
+    found.given_line() == line
+      and is_exit(tree, line, found.exit)
+      and is_exit(tree, join(line.to, line.from), found.entry)
   } else {
     is_all_left(tree, line) or is_all_left(tree, join(line.to, line.from))
   }
@@ -109,12 +112,25 @@ pub spec fn is_all_left(tree: Tree, line: Arrow) -> Bool {
 }
 
 // The coordinates of `entry`, as (x, y).
-pub fn Crossing.entry_point(self) -> (Fraction, Fraction) { coordinates(@entry, @line) }
+pub fn Crossing.entry_point(self) -> (Fraction, Fraction) {
+  claim is_at(result, @entry, @given_line())
+
+  coordinates(@entry, @line)
+}
 
 // The coordinates of `exit`, as (x, y).
-pub fn Crossing.exit_point(self) -> (Fraction, Fraction) { coordinates(@exit, @line) }
+pub fn Crossing.exit_point(self) -> (Fraction, Fraction) {
+  claim is_at(result, @exit, @given_line())
+
+  coordinates(@exit, @line)
+}
+
+pub spec fn Crossing.given_line(self) -> Arrow { @line }
 
 fn coordinates(contact: Contact, line: Arrow) -> (Fraction, Fraction) {
+  proved require is_cut(contact, line)
+  claim is_at(result, contact, line)
+
   match contact {
     :corner(point) => (whole_number(point.x), whole_number(point.y))
     :edge(edge) => {
@@ -124,13 +140,39 @@ fn coordinates(contact: Contact, line: Arrow) -> (Fraction, Fraction) {
       total = from_weight.add(to_weight)
       x = from_weight.mul_int(edge.from.x).add(to_weight.mul_int(edge.to.x))
       y = from_weight.mul_int(edge.from.y).add(to_weight.mul_int(edge.to.y))
-      (reduced(x, total), reduced(y, total))
+      place = (reduced(x, total), reduced(y, total))
+      proof mean_is_on_both(line, edge, from_weight.value(), to_weight.value(), place)
+      place
     }
   }
 }
 
+// Whether a contact is a corner, or else an edge with an end on each side of the line.
+spec fn is_cut(contact: Contact, line: Arrow) -> Bool {
+  :edge(edge) = contact else return true
+  (from, to) = (leftness(line, edge.from), leftness(line, edge.to))
+  from < 0 < to or to < 0 < from
+}
+
+// Whether a place is exactly the contact's corner, or exactly on both its edge and the line.
+pub spec fn is_at(place: (Fraction, Fraction), contact: Contact, line: Arrow) -> Bool {
+  match contact {
+    :corner(point) => place.0.is_ratio(point.x, 1) and place.1.is_ratio(point.y, 1)
+    :edge(edge) => is_on(place, line) and is_on(place, edge)
+  }
+}
+
+// This is `leftness(line, place) == 0`, multiplied by both denominators.
+spec fn is_on(place: (Fraction, Fraction), line: Arrow) -> Bool {
+  (x, y) = place
+  across = (x.numerator.value() - line.from.x * x.denominator.value()) * y.denominator.value()
+  up = (y.numerator.value() - line.from.y * y.denominator.value()) * x.denominator.value()
+  (line.to.x - line.from.x) * up == (line.to.y - line.from.y) * across
+}
+
 // An exact coordinate. It's in lowest terms, and its denominator is positive.
 pub type Fraction { pub readonly numerator: Integer, pub readonly denominator: Integer }
+  claim @denominator.value() > 0
 
 Fraction is Equal
 
@@ -145,15 +187,29 @@ pub fn Fraction.to_float(self) -> F64 {
   @numerator.divide_to_float(@denominator) else panic("a coordinate lies between two Ints")
 }
 
+spec fn Fraction.is_ratio(self, top: Int, bottom: Int) -> Bool {
+  @numerator.value() * bottom == top * @denominator.value()
+}
+
 fn whole_number(n: Int) -> Fraction {
   Fraction { numerator: Integer.from_int(n), denominator: Integer.from_int(1) }
 }
 
 fn reduced(numerator: Integer, denominator: Integer) -> Fraction {
+  proved require denominator.value() > 0
+  claim result.is_ratio(numerator.value(), denominator.value())
+
   common = numerator.magnitude.gcd(denominator.magnitude).to_integer()
   Fraction { numerator: divided(numerator, common), denominator: divided(denominator, common) }
 }
 
+// The package `big` doesn't prove its gcd, so this checks that the factor leaves no remainder.
 fn divided(n: Integer, factor: Integer) -> Integer {
-  n.div_rem_floor(factor)?.quotient else panic("a crossed edge's ends aren't on the line")
+  claim factor.value() != 0 and result.value() * factor.value() == n.value()
+
+  if n.div_rem_floor(factor) is some(division) and division.remainder.is_zero() {
+    return division.quotient
+  }
+
+  panic("a greatest common divisor divides both numbers")
 }

@@ -164,6 +164,7 @@ pub fn Hull.crossing(self, from: Point, toward: Point) -> Crossing? fails NoDire
   spec line = Arrow { from, to: toward }
   spec backward = Arrow { from: toward, to: from }
   claim fails == (from == toward)
+  claim if succeeds and result is some(found) { found.given_line() == line }
   claim if succeeds and result is some(found) and @corners() returns ring {
     leaves_at(found.exit, line, ring) and leaves_at(found.entry, backward, ring)
   }

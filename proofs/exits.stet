@@ -1,4 +1,4 @@
-// Why a line that reaches a corner in either of these two ways leaves the hull there.
+// Why a line leaves the hull at the place that's found, and why that has these coordinates.
 
 part of crossing
 
@@ -62,4 +62,50 @@ proof fn segment_meets_line_by(line: Arrow, edge: Arrow, a: Point, b: Point) {
       in_order(chain_along(line), to_a, join(edge.to, edge.from), line)
     }
   }
+}
+
+// The mean of an edge's ends, each weighted by the other's distance from a line, is on that line.
+proof fn mean_is_on_both(
+  line: Arrow,
+  edge: Arrow,
+  from_weight: Int,
+  to_weight: Int,
+  place: (Fraction, Fraction),
+) {
+  spec total = from_weight + to_weight
+  spec x = from_weight * edge.from.x + to_weight * edge.to.x
+  spec y = from_weight * edge.from.y + to_weight * edge.to.y
+
+  require is_cut(:edge(edge), line)
+  require from_weight == leftness(line, edge.to).abs(), to_weight == leftness(line, edge.from).abs()
+  require place.0.is_ratio(x, total), place.1.is_ratio(y, total)
+
+  claim is_on(place, line) and is_on(place, edge)
+
+  prove from_weight * leftness(line, edge.from) + to_weight * leftness(line, edge.to) == 0
+  prove scaled_leftness(line, x, y, total)
+    == from_weight * leftness(line, edge.from) + to_weight * leftness(line, edge.to)
+  ratio_is_on(place, line, x, y, total)
+  ratio_is_on(place, edge, x, y, total)
+}
+
+// The leftness of (x / total, y / total), multiplied by `total`.
+spec fn scaled_leftness(line: Arrow, x: Int, y: Int, total: Int) -> Int {
+  (line.to.x - line.from.x) * (y - line.from.y * total)
+    - (line.to.y - line.from.y) * (x - line.from.x * total)
+}
+
+proof fn ratio_is_on(place: (Fraction, Fraction), line: Arrow, x: Int, y: Int, total: Int) {
+  require total > 0, place.0.is_ratio(x, total), place.1.is_ratio(y, total)
+  require scaled_leftness(line, x, y, total) == 0
+  claim is_on(place, line)
+
+  (x_top, x_bottom) = (place.0.numerator.value(), place.0.denominator.value())
+  (y_top, y_bottom) = (place.1.numerator.value(), place.1.denominator.value())
+  across = (x_top - line.from.x * x_bottom) * y_bottom
+  up = (y_top - line.from.y * y_bottom) * x_bottom
+  prove across * total == (x - line.from.x * total) * x_bottom * y_bottom
+  prove up * total == (y - line.from.y * total) * x_bottom * y_bottom
+  prove ((line.to.x - line.from.x) * up - (line.to.y - line.from.y) * across) * total
+    == scaled_leftness(line, x, y, total) * x_bottom * y_bottom
 }
