@@ -33,6 +33,16 @@ pub spec fn leftness(line: Arrow, point: Point) -> Int {
   cross(line, Arrow { from: line.from, to: point })
 }
 
+// The order in which a convex polygon's corners are listed. The diagonal goes from its least corner
+// to its greatest. Those on it or to its right come first, rising, and then the rest, falling.
+pub spec fn is_listed_before(diagonal: Arrow, a: Point, b: Point) -> Bool {
+  if leftness(diagonal, a) <= 0 {
+    leftness(diagonal, b) > 0 or a < b
+  } else {
+    leftness(diagonal, b) > 0 and b < a
+  }
+}
+
 pub spec fn sign_of(n: Int) -> Int {
   if n > 0 { 1 } else if n < 0 { -1 } else { 0 }
 }

@@ -1,8 +1,8 @@
 // Reads the hull's boundary out of a tree's bridges.
 
-part proofs/queries
+part proofs/arcs, proofs/queries
 
-import ./geometry { Arrow, Point, cross, leftness, turn }
+import ./geometry { Arrow, Point, cross, is_listed_before, leftness, turn }
 import ./tree {
   Chain, Tree, allows, are_distinct, chain_is_spliced, extreme_is_corner, goes_around_once, join,
   in_order, corner_is_point, has_edge_after, has_edge_before, edge_joins_corners,
@@ -56,22 +56,56 @@ pub fn corners_hidden_by(tree: Tree, point: Point) -> List<Point>? {
 // The corners that are passed in going counterclockwise from one corner to another, or all the way
 // around if they're the same.
 fn corners_between(tree: Tree, start: Point, end: Point) -> List<Point> {
+  proved require tree.is_sound() and tree.is_corner(start) and tree.is_corner(end)
+  claim are_distinct(result)
+  claim every point: Point {
+    result.has(point) == (tree.is_corner(point) and is_cut_off(point, join(start, end)))
+  }
+
   var found = List<Point>(), at = start
   if tree is :leaf(_) { return found }
 
   // A pass follows one chain, so there are three at most.
   diagonal = Arrow { from: start_of(tree, :lower), to: end_of(tree, :lower) }
+  proof if tree is :branch(branch) { chain_is_spliced(:lower, branch) }
   loop {
+    invariant tree.is_corner(at) and (at == start or is_on_arc(diagonal, start, at, end))
+    invariant are_distinct(found)
+    invariant every point: Point {
+      found.has(point)
+        == (at != start
+          and tree.is_corner(point)
+          and (point == at or is_on_arc(diagonal, start, point, at)))
+    }
+
     chain = chain_leaving(diagonal, at)
     is_last = chain_leaving(diagonal, end) == chain and chain.precedes(at, end)
     stop = if is_last { end } else if chain == :lower { diagonal.to } else { diagonal.from }
+    proof pass_is_arc(tree, diagonal, chain, at, stop, end)
+    prove every point in found { not is_passed(tree, chain, at, stop, point) }
     push_corners(tree, chain, at, stop, edit found)
+    prove every point: Point {
+      found.has(point)
+        == (tree.is_corner(point) and (point == stop or is_on_arc(diagonal, start, point, stop)))
+    }
+
     if stop == end { break }
     at = stop
   }
 
   _ = found.pop()  // That's `end` itself.
+  prove every point: Point {
+    found.has(point) == (tree.is_corner(point) and is_cut_off(point, join(start, end)))
+  } by {
+    if tree.is_corner(point) { arc_is_outside_chord(tree, diagonal, start, point, end) }
+  }
+
   found
+}
+
+// Whether a corner is to the right of a chord. One of no length cuts off all but its own corner.
+spec fn is_cut_off(corner: Point, chord: Arrow) -> Bool {
+  not chord.has_end(corner) and leftness(chord, corner) <= 0
 }
 
 // The chain of the edge that leaves a corner. The diagonal goes from the least point to the
@@ -274,29 +308,29 @@ pub fn end_of(tree: Tree, chain: Chain) -> Point { start_of(tree, chain.opposite
 // Pushes the chain's corners that come after `start`, up to and including `end`. Both have to be
 // corners of the chain.
 fn push_corners(tree: Tree, chain: Chain, start: Point, end: Point, edit found: List<Point>) {
+  proved require tree.is_sound() and tree.has_corner(chain, start) and tree.has_corner(chain, end)
+  proved require not chain.precedes(end, start)
   claim (old found).is_prefix_of(found)
-  claim if tree.is_sound()
-      and tree.has_corner(chain, start)
-      and tree.has_corner(chain, end)
-      and not chain.precedes(end, start)
-      and (old found).last() == start {
+  claim if (old found).last() == start {
     found.last() == end and every i in (old found).size..found.size {
       is_step(tree, chain, start, end, Arrow { from: found[i - 1], to: found[i] })
     }
   }
 
-  claim if tree.is_sound()
-      and tree.has_corner(chain, start)
-      and tree.has_corner(chain, end)
-      and not chain.precedes(end, start) {
-    every point: Point {
-      found.has(point) == ((old found).has(point) or is_passed(tree, chain, start, end, point))
-    }
+  claim every point: Point {
+    found.has(point) == ((old found).has(point) or is_passed(tree, chain, start, end, point))
+  }
+
+  claim if start != end { found.last() == end }
+  claim if start == end { found == old found }
+  claim if are_distinct(old found)
+      and every point in old found { not is_passed(tree, chain, start, end, point) } {
+    are_distinct(found)
   }
 
   if start == end { return }
   :branch(branch) = tree else panic("a tree with two corners is a branch")
-  proof if tree.is_sound() { chain_is_spliced(chain, branch) }
+  proof chain_is_spliced(chain, branch)
   bridge = branch.bridge(chain)
   if not chain.precedes(start, bridge.to) {
     push_corners(branch.second(chain), chain, start, end, edit found)
