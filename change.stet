@@ -1,6 +1,7 @@
 // What an edit did to the hull's corners.
 
 import ./geometry { Arrow, Point }
+import ./tree { are_distinct }
 
 // `exposed` has the points that have become corners, and `hidden` those that no longer are, whether
 // they were covered or removed. No point is listed twice.
@@ -10,6 +11,21 @@ pub fn Change.is_empty(self) -> Bool { @exposed.is_empty() and @hidden.is_empty(
 
 // The net effect of this change and the one that came right after it.
 pub fn Change.followed_by(self, next: Change) -> Change {
+  claim every point: Point {
+    result.exposed.has(point)
+      == ((@exposed.has(point) and not next.hidden.has(point))
+        or (next.exposed.has(point) and not @hidden.has(point)))
+  }
+
+  claim every point: Point {
+    result.hidden.has(point)
+      == ((@hidden.has(point) and not next.exposed.has(point))
+        or (next.hidden.has(point) and not @exposed.has(point)))
+  }
+
+  claim if are_apart(@exposed, next.exposed) { are_distinct(result.exposed) }
+  claim if are_apart(@hidden, next.hidden) { are_distinct(result.hidden) }
+
   Change {
     exposed: without(@exposed, next.hidden) + without(next.exposed, @hidden),
     hidden: without(@hidden, next.exposed) + without(next.hidden, @exposed),
@@ -24,6 +40,12 @@ pub fn Change.apply(self, edit corners: List<Point>) {
 }
 
 fn without(points: [Point], unwanted: [Point]) -> List<Point> {
+  claim every point: Point {
+    result.has(point) == (points.has(point) and not unwanted.has(point))
+  }
+
+  claim if are_distinct(points) { are_distinct(result) }
+
   lookup = Set.of(unwanted)
   points.filter(point => not lookup.has(point))
 }
@@ -36,4 +58,19 @@ fn counterclockwise(take corners: List<Point>) -> List<Point> {
   lower = corners.filter(corner => diagonal.side_of(corner) <= 0)
   upper = corners.filter(corner => diagonal.side_of(corner) > 0)
   lower + upper.reversed()
+}
+
+// The claims above are written in terms of these definitions, which are never compiled.
+
+// Whether this change lists just the corners that differ between two hulls, each of them once.
+pub spec fn Change.leads(self, before: [Point], after: [Point]) -> Bool {
+  are_distinct(@exposed) and are_distinct(@hidden) and every point: Point {
+    @exposed.has(point) == (after.has(point) and not before.has(point))
+      and @hidden.has(point) == (before.has(point) and not after.has(point))
+  }
+}
+
+// Whether no point is listed twice, in either list or across the two.
+spec fn are_apart(a: [Point], b: [Point]) -> Bool {
+  are_distinct(a) and are_distinct(b) and every point in a { not b.has(point) }
 }

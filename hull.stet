@@ -48,6 +48,10 @@ pub fn Hull.insert(edit self, key: K, point: Point) -> ignorable Change {
     other == key or @position_of(other) == (old self).position_of(other)
   }
 
+  claim if (old self).corners() returns before and @corners() returns after {
+    result.leads(before, after)
+  }
+
   previous = @positions.put(key, point)
   if previous == point { return Change {} }
 
@@ -67,6 +71,10 @@ pub fn Hull.remove(edit self, key: K) -> ignorable Change? {
   claim @position_of(key) is none
   claim every other: K {
     other == key or @position_of(other) == (old self).position_of(other)
+  }
+
+  claim if (old self).corners() returns before and @corners() returns after {
+    if result is some(change) { change.leads(before, after) } else { after == before }
   }
 
   point = try @positions.swap_remove(key)
@@ -91,6 +99,7 @@ pub fn Hull.corners(self) -> List<Point> {
   // Each corner is some key's position, and is listed once.
   claim every corner in result { not @keys_at(corner).is_empty() }
   claim are_distinct(result)
+  claim every point: Point { result.has(point) == @places.is_corner(point) }
 
   // Every position is to the left of each edge, or on it. It's never in line beyond an edge's ends,
   // so no three corners are in line.

@@ -1,12 +1,13 @@
 // Reads the hull's boundary out of a tree's bridges.
 
-part proofs/arcs, proofs/queries
+part proofs/arcs, proofs/changes, proofs/queries
 
 import ./geometry { Arrow, Point, cross, is_listed_before, leftness, turn }
 import ./tree {
   Chain, Tree, allows, are_distinct, chain_is_spliced, extreme_is_corner, goes_around_once, join,
   in_order, corner_is_point, has_edge_after, has_edge_before, edge_joins_corners,
-  edge_leaves_corner, spanned_point_is_allowed, point_past_end_is_outside,
+  edge_leaves_corner, spanned_point_is_allowed, point_past_end_is_outside, end_is_corner,
+  corner_is_not_passed, crosses_are_related,
 }
 
 pub type Location = inside | boundary | outside
@@ -47,10 +48,42 @@ pub fn corners(tree: Tree) -> List<Point> {
 
 // The corners that a point would hide if it were inserted. Returns none if it wouldn't be a corner.
 pub fn corners_hidden_by(tree: Tree, point: Point) -> List<Point>? {
-  proved require tree.is_sound()
+  proved require tree.is_sound() and not tree.has(point)
+  claim if result is some(hidden) {
+    are_distinct(hidden) and every corner in hidden { tree.is_corner(corner) }
+  }
 
+  claim not tree.is_corner(point)
+  claim every grown: Tree {
+    every corner: Point {
+      if is_grown(grown, tree, point) {
+        grown.is_corner(corner)
+          == if result is some(hidden) {
+            corner == point or (tree.is_corner(corner) and not hidden.has(corner))
+          } else {
+            tree.is_corner(corner)
+          }
+      }
+    }
+  } by {
+    if is_grown(grown, tree, point) {
+      if tangents(tree, point) is some(seen) {
+        outside_point_cuts_off(grown, tree, point, seen, corner)
+      } else {
+        covered_point_changes_nothing(grown, tree, point, corner)
+      }
+    }
+  }
+
+  proof corners_are_points(tree)
   neighbors = try tangents(tree, point)
   corners_between(tree, neighbors.left, neighbors.right)
+}
+
+// Whether `grown` is any sound tree that has the points of `tree`, and this one.
+spec fn is_grown(grown: Tree, tree: Tree, point: Point) -> Bool {
+  grown.is_sound()
+    and every other: Point { grown.has(other) == (tree.has(other) or other == point) }
 }
 
 // The corners that are passed in going counterclockwise from one corner to another, or all the way

@@ -3,7 +3,7 @@
 import ./change { Change }
 import ./geometry { Point }
 import ./outline
-import ./tree { Tree }
+import ./tree { Tree, are_distinct }
 
 pub type Places<K: Key + Copy + Owned> {
   pub readonly keys: Map<Point, Set<K>>,
@@ -23,7 +23,24 @@ pub spec fn Places.has(self, point: Point, key: K) -> Bool {
   @keys.get(point) is some(keys) and keys.has(key)
 }
 
+pub spec fn Places.is_corner(self, point: Point) -> Bool {
+  @tree is some(tree) and tree.is_corner(point)
+}
+
+// Whether a change lists just the corners that differ, each of them once.
+spec fn is_report<K: Key + Copy + Owned>(
+  change: Change,
+  before: Places<K>,
+  after: Places<K>,
+) -> Bool {
+  are_distinct(change.exposed) and are_distinct(change.hidden) and every point: Point {
+    change.exposed.has(point) == (after.is_corner(point) and not before.is_corner(point))
+      and change.hidden.has(point) == (before.is_corner(point) and not after.is_corner(point))
+  }
+}
+
 pub fn Places.occupy(edit self, point: Point, key: K) -> Change {
+  claim is_report(result, old self, self)
   claim every place: Point {
     every other: K {
       @has(place, other) == ((old self).has(place, other) or (place == point and other == key))
@@ -44,6 +61,7 @@ pub fn Places.occupy(edit self, point: Point, key: K) -> Change {
 
 pub fn Places.vacate(edit self, point: Point, key: K) -> Change {
   proved require @has(point, key)
+  claim is_report(result, old self, self)
   claim every place: Point {
     every other: K {
       @has(place, other) == ((old self).has(place, other) and (place != point or other != key))
@@ -64,7 +82,7 @@ pub fn Places.vacate(edit self, point: Point, key: K) -> Change {
 
 // Returns none if the point wouldn't be a corner.
 fn corners_hidden_by(tree: Tree?, point: Point) -> List<Point>? {
-  proved require if tree is some(root) { root.is_sound() }
+  proved require if tree is some(root) { root.is_sound() and not root.has(point) }
 
   if tree is some(root) { outline.corners_hidden_by(root, point) } else { some([]) }
 }

@@ -17,7 +17,7 @@ pub spec fn Tree.has_corner(self, chain: Chain, point: Point) -> Bool {
 }
 
 // If all of a tree's points allow an arrow, then an end of it that's in the tree is on its chain.
-proof fn end_is_corner(tree: Tree, chain: Chain, edge: Arrow, end: Point) {
+pub proof fn end_is_corner(tree: Tree, chain: Chain, edge: Arrow, end: Point) {
   require tree.is_sound(), tree.has(end), edge.has_end(end), chain.precedes(edge.from, edge.to)
   require every point: Point {
     if tree.has(point) { allows(point, edge) }

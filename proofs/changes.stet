@@ -1,0 +1,165 @@
+// Why a new point hides just the corners between its tangents, or none if it has no tangents.
+
+part of outline
+
+spec fn edge_leaving(tree: Tree, corner: Point) -> Arrow {
+  if tree.has_corner(:lower, corner) and not tree.has_none_after(:lower, corner) {
+    tree.edge_after(:lower, corner)
+  } else if not tree.has_none_after(:upper, corner) {
+    tree.edge_after(:upper, corner)
+  } else {
+    join(corner, corner)
+  }
+}
+
+proof fn has_edge_leaving(tree: Tree, corner: Point) {
+  require tree.is_sound(), tree.is_corner(corner)
+  claim tree.has_edge(edge_leaving(tree, corner)) and edge_leaving(tree, corner).from == corner
+
+  corners_are_points(tree)
+  if tree.has_none_after(:lower, corner) or tree.has_none_after(:upper, corner) {
+    extreme_is_corner(tree, corner)
+  }
+
+  if tree.has_corner(:lower, corner) { has_edge_out_of(tree, :lower, corner) }
+  if tree.has_corner(:upper, corner) { has_edge_out_of(tree, :upper, corner) }
+}
+
+// A new point makes no other point a corner.
+proof fn corner_was_corner(grown: Tree, tree: Tree, point: Point, corner: Point) {
+  require tree.is_sound(), is_grown(grown, tree, point), grown.is_corner(corner), corner != point
+  claim tree.is_corner(corner)
+
+  has_edge_leaving(grown, corner)
+  edge = edge_leaving(grown, corner)
+  if edge.to == corner {
+    extreme_is_corner(tree, corner)
+  } else {
+    end_is_corner(tree, chain_along(edge), edge, corner)
+  }
+}
+
+// A corner stays if the new point allows the edge that leaves it.
+proof fn corner_stays(grown: Tree, tree: Tree, point: Point, corner: Point) {
+  require tree.is_sound(), is_grown(grown, tree, point), tree.is_corner(corner)
+  require allows(point, edge_leaving(tree, corner))
+  claim grown.is_corner(corner)
+
+  has_edge_leaving(tree, corner)
+  edge_leaves_corner(grown, edge_leaving(tree, corner))
+}
+
+proof fn covered_point_changes_nothing(grown: Tree, tree: Tree, point: Point, corner: Point) {
+  require tree.is_sound(), is_grown(grown, tree, point), not tree.has(point), tree.covers(point)
+  claim grown.is_corner(corner) == tree.is_corner(corner)
+
+  if tree.is_corner(corner) {
+    has_edge_leaving(tree, corner)
+    corner_stays(grown, tree, point, corner)
+  } else if corner == point {
+    (least, greatest) = (start_of(tree, :lower), end_of(tree, :lower))
+    point_past_end_is_outside(tree, least, greatest, point)
+    covered_point_is_passed(grown, tree, :lower, least, point, greatest)
+    covered_point_is_passed(grown, tree, :upper, greatest, point, least)
+  } else if grown.is_corner(corner) {
+    corner_was_corner(grown, tree, point, corner)
+  }
+}
+
+proof fn covered_point_is_passed(
+  grown: Tree,
+  tree: Tree,
+  chain: Chain,
+  start: Point,
+  point: Point,
+  end: Point,
+) {
+  require tree.is_sound(), is_grown(grown, tree, point), not tree.has(point), tree.covers(point)
+  require tree.has(start), tree.has(end), chain.precedes(start, point), chain.precedes(point, end)
+  claim not grown.has_corner(chain, point)
+
+  has_edge_after(tree, chain, start, point, end)
+  if grown.has_corner(chain, point) {
+    corner_is_not_passed(grown, chain, tree.edge_after(chain, point), point)
+  }
+}
+
+proof fn outside_point_cuts_off(
+  grown: Tree,
+  tree: Tree,
+  point: Point,
+  seen: Tangents,
+  corner: Point,
+) {
+  spec chord = join(seen.left, seen.right)
+
+  require tree.is_sound(), is_grown(grown, tree, point), not tree.has(point)
+  require are_tangents(tree, point, seen)
+
+  claim grown.is_corner(corner)
+    == (corner == point or (tree.is_corner(corner) and not is_cut_off(corner, chord)))
+
+  corners_are_points(tree)
+  edge_leaves_corner(grown, join(seen.left, point))
+  edge_leaves_corner(grown, join(point, seen.right))
+  if corner != point and not chord.has_end(corner) {
+    if grown.is_corner(corner) {
+      corner_was_corner(grown, tree, point, corner)
+
+      // In the new hull, the corner comes after the point's neighbors.
+      diagonal = join(start_of(grown, :lower), end_of(grown, :lower))
+      prove allows(corner, join(seen.left, point)) and allows(corner, join(point, seen.right))
+      arc_is_outside_chord(grown, diagonal, seen.left, corner, point)
+      arc_is_outside_chord(grown, diagonal, point, corner, seen.right)
+      arc_is_outside_chord(grown, diagonal, seen.left, corner, seen.right)
+    } else if tree.is_corner(corner) and leftness(chord, corner) > 0 {
+      has_edge_leaving(tree, corner)
+      edge_is_out_of_sight(edge_leaving(tree, corner), seen.left, point, seen.right)
+      corner_stays(grown, tree, point, corner)
+    }
+  }
+}
+
+// A viewer is on the inner side of an edge that starts behind the chord between its tangents.
+proof fn edge_is_out_of_sight(edge: Arrow, left: Point, viewer: Point, right: Point) {
+  spec corner = edge.from
+
+  require leftness(join(left, right), corner) > 0, allows(left, edge), allows(right, edge)
+  require allows(corner, join(left, viewer)), allows(right, join(left, viewer))
+  require allows(corner, join(viewer, right)), allows(left, join(viewer, right))
+
+  claim leftness(edge, viewer) > 0
+
+  (to_left, to_viewer, to_right) = (join(corner, left), join(corner, viewer), join(corner, right))
+  prove cross(to_left, to_right) > 0
+  prove cross(to_left, to_viewer) > 0 by {
+    parallels_turn_alike(join(left, viewer), join(left, corner), join(left, right))
+  }
+
+  prove cross(to_viewer, to_right) > 0 by {
+    parallels_turn_alike(join(viewer, right), to_right, join(right, left))
+  }
+
+  prove cross(edge, to_left) > 0 or cross(edge, to_right) > 0 by {
+    parallels_turn_alike(edge, to_left, join(right, corner))
+  }
+
+  crosses_are_related(edge, to_viewer, to_left, to_right)
+  prove cross(edge, to_viewer) * cross(to_left, to_right) > 0
+}
+
+proof fn parallels_turn_alike(u: Arrow, w: Arrow, v: Arrow) {
+  spec chain = chain_along(u)
+
+  claim if u.from != u.to
+      and chain.precedes(w.from, w.to)
+      and cross(u, w) == 0
+      and cross(u, v) >= 0 {
+    cross(w, v) >= 0
+  }
+
+  if u.from != u.to and chain.precedes(w.from, w.to) {
+    if chain.precedes(v.from, v.to) { in_order(chain, w, u, v) }
+    if chain.precedes(v.to, v.from) { in_order(chain, join(v.to, v.from), u, w) }
+  }
+}
