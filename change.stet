@@ -1,6 +1,8 @@
 // What an edit did to the hull's corners.
 
-import ./geometry { Arrow, Point }
+part proofs/order
+
+import ./geometry { Arrow, Point, is_in_order, is_listed_before, is_listed_by, leftness }
 import ./tree { are_distinct }
 
 // `exposed` has the points that have become corners, and `hidden` those that no longer are, whether
@@ -35,6 +37,14 @@ pub fn Change.followed_by(self, next: Change) -> Change {
 // Turns the hull's corners from just before this change into its corners just after, in the order
 // that `Hull.corners` gives them.
 pub fn Change.apply(self, edit corners: List<Point>) {
+  claim every after: List<Point> {
+    if is_in_order(old corners) and is_in_order(after) and @leads(old corners, after) {
+      corners == after
+    }
+  } by {
+    order_is_unique(corners, after)
+  }
+
   if @is_empty() { return }
   corners = counterclockwise(without(corners, @hidden) + @exposed)
 }
@@ -52,11 +62,29 @@ fn without(points: [Point], unwanted: [Point]) -> List<Point> {
 
 // Puts a convex polygon's corners in order, starting from the least.
 fn counterclockwise(take corners: List<Point>) -> List<Point> {
+  claim every point: Point { result.has(point) == corners.has(point) }
+  claim if are_distinct(corners) { is_in_order(result) }
+
   if corners.is_empty() { return corners }
   corners.sort()
   diagonal = Arrow { from: corners[0], to: corners[corners.size - 1] }
   lower = corners.filter(corner => diagonal.side_of(corner) <= 0)
   upper = corners.filter(corner => diagonal.side_of(corner) > 0)
+  prove every point: Point {
+    lower.has(point) == (corners.has(point) and leftness(diagonal, point) <= 0)
+  }
+
+  prove every point: Point {
+    upper.has(point) == (corners.has(point) and leftness(diagonal, point) > 0)
+  }
+
+  proof if are_distinct(old corners) {
+    prove is_rising(corners)
+    prove is_rising(lower)
+    prove is_rising(upper)
+    halves_are_in_order(diagonal, lower, upper)
+  }
+
   lower + upper.reversed()
 }
 

@@ -43,6 +43,20 @@ pub spec fn is_listed_before(diagonal: Arrow, a: Point, b: Point) -> Bool {
   }
 }
 
+// Whether a list of corners is in that order.
+pub spec fn is_in_order(ring: [Point]) -> Bool {
+  ring.size == 0 or any diagonal: Arrow { is_listed_by(diagonal, ring) }
+}
+
+pub spec fn is_listed_by(diagonal: Arrow, ring: [Point]) -> Bool {
+  ring.has(diagonal.from)
+    and ring.has(diagonal.to)
+    and (every corner in ring { diagonal.from <= corner <= diagonal.to })
+    and every j in 0..ring.size {
+      every i in 0..j { is_listed_before(diagonal, ring[i], ring[j]) }
+    }
+}
+
 pub spec fn sign_of(n: Int) -> Int {
   if n > 0 { 1 } else if n < 0 { -1 } else { 0 }
 }

@@ -98,7 +98,7 @@ pub fn Hull.keys_at(self, point: Point) -> List<K> {
 pub fn Hull.corners(self) -> List<Point> {
   // Each corner is some key's position, and is listed once.
   claim every corner in result { not @keys_at(corner).is_empty() }
-  claim are_distinct(result)
+  claim are_distinct(result) and geometry.is_in_order(result)
   claim every point: Point { result.has(point) == @places.is_corner(point) }
 
   // Every position is to the left of each edge, or on it. It's never in line beyond an edge's ends,

@@ -2,7 +2,9 @@
 
 part proofs/arcs, proofs/changes, proofs/queries
 
-import ./geometry { Arrow, Point, cross, is_listed_before, leftness, turn }
+import ./geometry {
+  Arrow, Point, cross, is_in_order, is_listed_before, is_listed_by, leftness, turn,
+}
 import ./tree {
   Chain, Tree, allows, are_distinct, chain_is_spliced, extreme_is_corner, goes_around_once, join,
   in_order, corner_is_point, has_edge_after, has_edge_before, edge_joins_corners,
@@ -27,6 +29,7 @@ pub fn corners(tree: Tree) -> List<Point> {
   claim every i in 0..result.size { tree.has_edge(edge_from(result, i)) }
   claim are_distinct(result)
   claim every point: Point { result.has(point) == tree.is_corner(point) }
+  claim is_in_order(result)
   claim lists_edges(tree, result) by { lists_every_edge(tree, result) }
 
   least = start_of(tree, :lower)
@@ -35,6 +38,7 @@ pub fn corners(tree: Tree) -> List<Point> {
   proof extreme_is_corner(tree, least)
   proof extreme_is_corner(tree, greatest)
   proof corners_are_points(tree)
+  prove if least == greatest { is_listed_by(join(least, greatest), found) }
   if least == greatest { return found }
 
   push_corners(tree, :lower, least, greatest, edit found)
@@ -42,7 +46,9 @@ pub fn corners(tree: Tree) -> List<Point> {
   push_corners(tree, :upper, greatest, least, edit found)
   spec ring = found
   proof goes_around_once(tree, ring, turn_at)
+  proof walk_is_in_order(tree, ring, turn_at)
   _ = found.pop()  // That's `least` again.
+  prove is_listed_by(join(least, greatest), found)
   found
 }
 

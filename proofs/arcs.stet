@@ -142,3 +142,37 @@ proof fn pass_is_arc(
   diagonal_parts_chains(tree, diagonal, end)
   diagonal_parts_chains(tree, diagonal, stop)
 }
+
+// A walk up the lower chain and back down the upper one lists the corners in order.
+proof fn walk_is_in_order(tree: Tree, ring: [Point], turn_at: Int) {
+  require 0 < turn_at < ring.size - 1
+
+  spec diagonal = join(ring[0], ring[turn_at])
+
+  require tree.is_sound(), is_diagonal(tree, diagonal), ring[ring.size - 1] == ring[0]
+  require every i in 0..turn_at { tree.has_edge_on(:lower, join(ring[i], ring[i + 1])) }
+  require every i in turn_at..ring.size - 1 { tree.has_edge_on(:upper, join(ring[i], ring[i + 1])) }
+
+  claim is_listed_by(diagonal, ring[..ring.size - 1])
+
+  prove every i in 0..turn_at { leftness(diagonal, ring[i]) <= 0 and tree.has(ring[i]) } by {
+    edge_joins_corners(tree, :lower, join(ring[i], ring[i + 1]))
+    diagonal_parts_chains(tree, diagonal, ring[i])
+  }
+
+  prove every i in turn_at + 1..ring.size - 1 {
+    leftness(diagonal, ring[i]) > 0 and tree.has(ring[i])
+  } by {
+    edge_joins_corners(tree, :upper, join(ring[i], ring[i + 1]))
+    prove tree.has_edge_on(:upper, join(ring[i - 1], ring[i]))
+    diagonal_parts_chains(tree, diagonal, ring[i])
+  }
+
+  prove every j in 0..turn_at + 1 {
+    every i in 0..j { ring[i] < ring[j] }
+  }
+
+  prove every j in turn_at..ring.size {
+    every i in turn_at..j { ring[j] < ring[i] }
+  }
+}
