@@ -13,6 +13,7 @@ pub fn Change.is_empty(self) -> Bool { @exposed.is_empty() and @hidden.is_empty(
 
 // The net effect of this change and the one that came right after it.
 pub fn Change.followed_by(self, next: Change) -> Change {
+  claim never panics
   claim every point: Point {
     result.exposed.has(point)
       == ((@exposed.has(point) and not next.hidden.has(point))
@@ -37,6 +38,7 @@ pub fn Change.followed_by(self, next: Change) -> Change {
 // Turns the hull's corners from just before this change into its corners just after, in the order
 // that `Hull.corners` gives them.
 pub fn Change.apply(self, edit corners: List<Point>) {
+  claim never panics except ["deep recursion"]
   claim every after: List<Point> {
     if is_in_order(old corners) and is_in_order(after) and @leads(old corners, after) {
       corners == after

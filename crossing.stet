@@ -81,7 +81,7 @@ fn exit_of(tree: Tree, line: Arrow, right: Point, left: Point) -> Contact {
     first
   }
 
-  reaching = found else panic("the boundary goes from one side of the line to the other")
+  reaching = found else never  // The boundary goes from one side of the line to the other.
   proof if leftness(line, reaching.to) == 0 { leaves_at_edge_end(tree, line, reaching) }
   if line.side_of(reaching.to) == 0 { :corner(reaching.to) } else { :edge(reaching) }
 }
@@ -113,6 +113,7 @@ pub spec fn is_all_left(tree: Tree, line: Arrow) -> Bool {
 
 // The coordinates of `entry`, as (x, y).
 pub fn Crossing.entry_point(self) -> (Fraction, Fraction) {
+  claim never panics except [divided, "deep recursion"]
   claim is_at(result, @entry, @given_line())
 
   coordinates(@entry, @line)
@@ -120,6 +121,7 @@ pub fn Crossing.entry_point(self) -> (Fraction, Fraction) {
 
 // The coordinates of `exit`, as (x, y).
 pub fn Crossing.exit_point(self) -> (Fraction, Fraction) {
+  claim never panics except [divided, "deep recursion"]
   claim is_at(result, @exit, @given_line())
 
   coordinates(@exit, @line)

@@ -147,9 +147,11 @@ Wide is Ordered
 const word: i128 = 1 << 64
 
 fn product(a: Int, b: i128) -> Wide {
+  claim never panics
   claim result.high * word + result.low == a * b
 
-  lower_half = a * b.floor_mod(word)
+  low_word = u64(b.floor_mod(word))
+  lower_half = i128(a) * low_word
   Wide {
     high: a * b.floor_div(word) + lower_half.floor_div(word),
     low: u64(lower_half.floor_mod(word)),

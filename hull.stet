@@ -5,6 +5,9 @@
 
 pub module
 
+must only panic explicitly
+must terminate
+
 import ./change
 import ./crossing
 import ./geometry { leftness }
@@ -43,6 +46,7 @@ pub fn Hull.new() -> Hull<K> {
 // Puts a key at a point, and reports what that did to the corners. If the key was somewhere else,
 // it moves.
 pub fn Hull.insert(edit self, key: K, point: Point) -> ignorable Change {
+  claim never panics except ["deep recursion"]
   claim @position_of(key) == point
   claim every other: K {
     other == key or @position_of(other) == (old self).position_of(other)
@@ -67,6 +71,7 @@ pub fn Hull.insert(edit self, key: K, point: Point) -> ignorable Change {
 // Removes a key, and reports what that did to the corners. Its position stays if another key is at
 // it. Returns none if there's no such key.
 pub fn Hull.remove(edit self, key: K) -> ignorable Change? {
+  claim never panics except ["deep recursion"]
   claim (result is none) == ((old self).position_of(key) is none)
   claim @position_of(key) is none
   claim every other: K {
@@ -88,6 +93,7 @@ pub fn Hull.position_of(self, key: K) -> Point? { @positions.get(key) }
 
 // The keys that are at a point, in no particular order.
 pub fn Hull.keys_at(self, point: Point) -> List<K> {
+  claim never panics
   claim every key: K { result.has(key) == (@position_of(key) == point) }
 
   if @places.keys.get(point) is some(keys) { keys.keys() } else { [] }
@@ -96,6 +102,8 @@ pub fn Hull.keys_at(self, point: Point) -> List<K> {
 // The corners, counterclockwise from the leftmost, or the lower of the two leftmost. If all the
 // points are in line, these are just the ends.
 pub fn Hull.corners(self) -> List<Point> {
+  claim never panics except ["deep recursion"]
+
   // Each corner is some key's position, and is listed once.
   claim every corner in result { not @keys_at(corner).is_empty() }
   claim are_distinct(result) and geometry.is_in_order(result)
@@ -116,6 +124,7 @@ pub fn Hull.corners(self) -> List<Point> {
 
 // Says whether a point is inside the hull, on its boundary or outside it.
 pub fn Hull.locate(self, point: Point) -> Location {
+  claim never panics except ["deep recursion"]
   claim if @corners() returns ring {
     (result != :outside) == is_within(point, ring) and (result == :inside) == is_inside(point, ring)
   }
@@ -126,6 +135,7 @@ pub fn Hull.locate(self, point: Point) -> Location {
 // The corners where the two tangents from an outside point touch the hull. Returns none if the
 // point isn't outside, or if the hull is empty.
 pub fn Hull.tangents(self, point: Point) -> Tangents? {
+  claim never panics except ["deep recursion"]
   claim if @corners() returns ring {
     (result is none) == (ring.is_empty() or is_within(point, ring))
       and if result is some(seen) { ring.has(seen.left) and ring.has(seen.right) }
@@ -145,6 +155,7 @@ pub fn Hull.tangents(self, point: Point) -> Tangents? {
 // The corner that's farthest in a direction, such as (0, 1) for the highest. Of two that are
 // equally far, it's the one on your left as you face that way. Returns none if the hull is empty.
 pub fn Hull.farthest(self, direction: Point) -> Point? fails NoDirection {
+  claim never panics except ["deep recursion"]
   claim fails == (direction == Point { x: 0, y: 0 })
   claim if succeeds and result is some(corner) and @corners() returns ring { ring.has(corner) }
   claim if succeeds {
@@ -170,6 +181,7 @@ pub fn Hull.farthest(self, direction: Point) -> Point? fails NoDirection {
 // Where the endless line through two points enters the hull and leaves it, as it heads from the
 // first point toward the second. Returns none if it misses.
 pub fn Hull.crossing(self, from: Point, toward: Point) -> Crossing? fails NoDirection {
+  claim never panics except ["deep recursion"]
   spec line = Arrow { from, to: toward }
   spec backward = Arrow { from: toward, to: from }
   claim fails == (from == toward)

@@ -108,6 +108,7 @@ fn corners_between(tree: Tree, start: Point, end: Point) -> List<Point> {
   diagonal = Arrow { from: start_of(tree, :lower), to: end_of(tree, :lower) }
   proof if tree is :branch(branch) { chain_is_spliced(:lower, branch) }
   loop {
+    decreases passes_left(diagonal, at, end)
     invariant tree.is_corner(at) and (at == start or is_on_arc(diagonal, start, at, end))
     invariant are_distinct(found)
     invariant every point: Point {
@@ -292,6 +293,7 @@ pub fn first_edge(tree: Tree, chain: Chain, matches: fn(Arrow) -> Bool) -> Arrow
   proof extreme_is_corner(tree, greatest)
   var node: read Tree = tree, passed: Point? = none, found: Arrow? = none
   while node is :branch(branch) {
+    decreases node.depth()
     invariant holds_stretch(node, tree, chain, passed else least, found?.from else greatest)
     invariant tree.has_corner(chain, found?.from else greatest)
     invariant if passed is some(start) { says(matches, tree.edge_before(chain, start), false) }
@@ -368,7 +370,7 @@ fn push_corners(tree: Tree, chain: Chain, start: Point, end: Point, edit found: 
   }
 
   if start == end { return }
-  :branch(branch) = tree else panic("a tree with two corners is a branch")
+  :branch(branch) = tree else never  // A tree with two corners is a branch.
   proof chain_is_spliced(chain, branch)
   bridge = branch.bridge(chain)
   if not chain.precedes(start, bridge.to) {

@@ -4,7 +4,7 @@
 // No hull is stored. A branch's chain is the start of one child's chain, then the bridge, and then
 // the end of the other child's chain.
 
-part proofs/bridges, proofs/chains, proofs/edges
+part proofs/bridges, proofs/chains, proofs/edges, proofs/heights
 
 import ./geometry { Arrow, Point, cross, leftness, meet_by, meeting_is_by }
 
@@ -32,7 +32,7 @@ pub type Branch {
   left: Tree,
   right: Tree,
   split: Point,  // The points up to this one are on the left. It needn't be in the tree itself.
-  height: Int,
+  height: u16,
   lower: Arrow,
   upper: Arrow,
 }
@@ -58,12 +58,20 @@ fn Tree.height(self) -> Int {
   }
 }
 
+fn height_over(left: Tree, right: Tree) -> u16 {
+  proved require left.is_sound() and right.is_sound() and lean_is_within(1, left, right)
+
+  proof height_is_small(left)
+  proof height_is_small(right)
+  u16(max(left.height(), right.height()) + 1)
+}
+
 // Adds a point that isn't in the tree.
 pub fn Tree.insert(edit self, point: Point) {
-  proved require @is_sound() and not @has(point)
+  proved require @is_sound() and @is_balanced() and not @has(point)
   claim @is_sound()
   claim every other: Point { @has(other) == ((old self).has(other) or other == point) }
-  claim if (old self).is_balanced() { @is_balanced() and 0 <= @height() - (old self).height() <= 1 }
+  claim @is_balanced() and 0 <= @height() - (old self).height() <= 1
 
   match edit self {
     :leaf(other) => {
@@ -83,12 +91,12 @@ pub fn Tree.insert(edit self, point: Point) {
 
 // Removes a point that's in the tree, and isn't its only one.
 pub fn Tree.remove(edit self, point: Point) {
-  proved require @is_sound() and @has(point)
+  proved require @is_sound() and @is_balanced() and @has(point) and self is :branch(_)
   claim @is_sound()
   claim every other: Point { @has(other) == ((old self).has(other) and other != point) }
-  claim if (old self).is_balanced() { @is_balanced() and 0 <= (old self).height() - @height() <= 1 }
+  claim @is_balanced() and 0 <= (old self).height() - @height() <= 1
 
-  :branch(branch) = edit self else panic("a tree keeps at least one point")
+  :branch(branch) = edit self else never
   is_left = point <= branch.split
   edit child = if is_left { branch.left } else { branch.right }
   if child is :leaf(_) {
@@ -106,18 +114,18 @@ pub fn Tree.remove(edit self, point: Point) {
 }
 
 fn joined(take left: Tree, split: Point, take right: Tree) -> Tree {
-  proved require can_join(left, split, right)
+  proved require can_join(left, split, right) and lean_is_within(1, left, right)
   claim result.is_sound()
   claim every point: Point {
     result.has(point) == ((old left).has(point) or (old right).has(point))
   }
 
   claim result.height() == max((old left).height(), (old right).height()) + 1
-  claim if lean_is_within(1, old left, old right) { result.is_balanced() }
+  claim result.is_balanced()
 
   lower = find_bridge(:lower, left, split, right)
   upper = find_bridge(:upper, right, split, left)
-  height = max(left.height(), right.height()) + 1
+  height = height_over(left, right)
   :branch(Branch { left, right, split, height, lower, upper })
 }
 
@@ -134,10 +142,10 @@ fn Branch.repair(edit self, chain: Chain) {
 
 // Restores the height and the balance, after a child has grown or shrunk by a level.
 fn Tree.rebalance(edit self) {
-  proved require @is_sound()
+  proved require @is_sound() and if self is :branch(was) { lean_is_within(2, was.left, was.right) }
   claim @is_sound()
   claim every point: Point { @has(point) == (old self).has(point) }
-  claim if old self is :branch(was) and lean_is_within(2, was.left, was.right) {
+  claim if old self is :branch(was) {
     taller = max(was.left.height(), was.right.height())
     @is_balanced()
       and taller <= @height() <= taller + 1
@@ -147,7 +155,7 @@ fn Tree.rebalance(edit self) {
   :branch(branch) = edit self else return
   lean = branch.right.height() - branch.left.height()
   if lean.abs() <= 1 {
-    branch.height = max(branch.left.height(), branch.right.height()) + 1
+    branch.height = height_over(branch.left, branch.right)
     return
   }
 
@@ -158,16 +166,14 @@ fn Tree.rebalance(edit self) {
 
 // Joins two trees, of which the right one is two levels taller.
 fn rotated_left(take left: Tree, split: Point, take right: Tree) -> Tree {
-  proved require can_join(left, split, right)
+  proved require can_join(left, split, right) and lean_is_within(2, left, right)
+  proved require right.height() == left.height() + 2
   claim result.is_sound()
   claim every point: Point {
     result.has(point) == ((old left).has(point) or (old right).has(point))
   }
 
-  claim if lean_is_within(2, old left, old right)
-      and (old right).height() == (old left).height() + 2 {
-    result.is_balanced() and 0 <= result.height() - (old right).height() <= 1
-  }
+  claim result.is_balanced() and 0 <= result.height() - (old right).height() <= 1
 
   tall = opened(right)
   if tall.left.height() <= tall.right.height() {
@@ -184,16 +190,14 @@ fn rotated_left(take left: Tree, split: Point, take right: Tree) -> Tree {
 
 // Joins two trees, of which the left one is two levels taller.
 fn rotated_right(take left: Tree, split: Point, take right: Tree) -> Tree {
-  proved require can_join(left, split, right)
+  proved require can_join(left, split, right) and lean_is_within(2, left, right)
+  proved require left.height() == right.height() + 2
   claim result.is_sound()
   claim every point: Point {
     result.has(point) == ((old left).has(point) or (old right).has(point))
   }
 
-  claim if lean_is_within(2, old left, old right)
-      and (old left).height() == (old right).height() + 2 {
-    result.is_balanced() and 0 <= result.height() - (old left).height() <= 1
-  }
+  claim result.is_balanced() and 0 <= result.height() - (old left).height() <= 1
 
   tall = opened(left)
   if tall.right.height() <= tall.left.height() {
@@ -209,7 +213,9 @@ fn rotated_right(take left: Tree, split: Point, take right: Tree) -> Tree {
 }
 
 fn opened(take tree: Tree) -> Branch {
-  :branch(branch) = take tree else panic("only a tree that has children is opened")
+  proved require tree is :branch(_)
+
+  :branch(branch) = take tree else never
   branch
 }
 
@@ -345,6 +351,8 @@ spec fn lean_is_within(levels: Int, left: Tree, right: Tree) -> Bool {
 }
 
 pub spec fn Tree.depth(self) -> Int {
+  claim result >= 0
+
   :branch(branch) = self else return 0
   max(branch.left.depth(), branch.right.depth()) + 1
 }

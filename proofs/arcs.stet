@@ -73,6 +73,12 @@ spec fn chain_from(diagonal: Arrow, corner: Point) -> Chain {
   if corner == diagonal.from or leftness(diagonal, corner) < 0 { :lower } else { :upper }
 }
 
+// How many more times a walk from `at` has to change chains, on its way to `end`.
+spec fn passes_left(diagonal: Arrow, at: Point, end: Point) -> Int {
+  chain = chain_from(diagonal, at)
+  if chain_from(diagonal, end) != chain { 1 } else if chain.precedes(at, end) { 0 } else { 2 }
+}
+
 // Whether a walk from `start` passes `corner` before it gets to `end`, or back to where it began.
 spec fn is_on_arc(diagonal: Arrow, start: Point, corner: Point, end: Point) -> Bool {
   is_after = is_listed_before(diagonal, start, corner)
