@@ -22,7 +22,7 @@ Crossing is Equal
 
 // Returns none if the line misses. Its two points have to differ.
 pub fn find(tree: Tree, line: Arrow) -> Crossing? {
-  proved require tree.is_sound() and line.from != line.to
+  proved require tree.is_sound() and tree.is_balanced() and line.from != line.to
   claim if result is some(found) {
     found.given_line() == line
       and is_exit(tree, line, found.exit)
@@ -48,7 +48,7 @@ pub fn find(tree: Tree, line: Arrow) -> Crossing? {
 // A line leaves the hull where the boundary first reaches it, on the way from the corner that's
 // farthest to the line's right to the one that's farthest to its left.
 fn exit_of(tree: Tree, line: Arrow, right: Point, left: Point) -> Contact {
-  proved require tree.is_sound() and line.from != line.to
+  proved require tree.is_sound() and tree.is_balanced() and line.from != line.to
   proved require tree.has(right) and tree.has_corner(chain_along(line), right)
   proved require tree.has(left) and tree.has_corner(chain_along(line).opposite(), left)
   proved require leftness(line, right) <= 0 <= leftness(line, left)

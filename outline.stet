@@ -54,7 +54,7 @@ pub fn corners(tree: Tree) -> List<Point> {
 
 // The corners that a point would hide if it were inserted. Returns none if it wouldn't be a corner.
 pub fn corners_hidden_by(tree: Tree, point: Point) -> List<Point>? {
-  proved require tree.is_sound() and not tree.has(point)
+  proved require tree.is_sound() and tree.is_balanced() and not tree.has(point)
   claim if result is some(hidden) {
     are_distinct(hidden) and every corner in hidden { tree.is_corner(corner) }
   }
@@ -104,11 +104,12 @@ fn corners_between(tree: Tree, start: Point, end: Point) -> List<Point> {
   var found = List<Point>(), at = start
   if tree is :leaf(_) { return found }
 
-  // A pass follows one chain, so there are three at most.
   diagonal = Arrow { from: start_of(tree, :lower), to: end_of(tree, :lower) }
   proof if tree is :branch(branch) { chain_is_spliced(:lower, branch) }
-  loop {
-    decreases passes_left(diagonal, at, end)
+
+  // A pass follows one chain, so there are three at most.
+  for pass in 0..3 {
+    invariant pass + passes_left(diagonal, at, end) < 3
     invariant tree.is_corner(at) and (at == start or is_on_arc(diagonal, start, at, end))
     invariant are_distinct(found)
     invariant every point: Point {
@@ -155,7 +156,7 @@ fn chain_leaving(diagonal: Arrow, corner: Point) -> Chain {
 }
 
 pub fn locate(tree: Tree, point: Point) -> Location {
-  proved require tree.is_sound()
+  proved require tree.is_sound() and tree.is_balanced()
   claim (result != :outside) == tree.covers(point)
   claim (result == :inside) == tree.surrounds(point)
 
@@ -175,7 +176,7 @@ pub fn locate(tree: Tree, point: Point) -> Location {
 
 // Returns none unless the point is outside.
 pub fn tangents(tree: Tree, point: Point) -> Tangents? {
-  proved require tree.is_sound()
+  proved require tree.is_sound() and tree.is_balanced()
   claim (result is none) == tree.covers(point)
   claim if result is some(seen) { are_tangents(tree, point, seen) }
 
@@ -223,7 +224,7 @@ pub spec fn are_tangents(tree: Tree, viewer: Point, seen: Tangents) -> Bool {
 // The corner that's farthest to the right of a heading, or of two such, the one farther along it.
 // That's where the boundary first turns to the left of the heading.
 pub fn rightmost(tree: Tree, heading: Arrow) -> Point {
-  proved require tree.is_sound() and heading.from != heading.to
+  proved require tree.is_sound() and tree.is_balanced() and heading.from != heading.to
   claim tree.has(result) and tree.has_corner(chain_along(heading), result)
   claim every point: Point {
     if tree.has(point) { is_as_far_right(result, point, heading) }
@@ -248,7 +249,7 @@ pub fn chain_along(heading: Arrow) -> Chain {
 
 // The chain's first edge that gets as far along as the point. It's none if the chain ends before.
 fn edge_reaching(tree: Tree, chain: Chain, point: Point) -> Arrow? {
-  proved require tree.is_sound()
+  proved require tree.is_sound() and tree.is_balanced()
   claim if result is some(edge) {
     tree.has_edge_on(chain, edge)
       and not chain.precedes(edge.to, point)
@@ -265,7 +266,7 @@ fn edge_reaching(tree: Tree, chain: Chain, point: Point) -> Arrow? {
 
 // Where the chain's first matching edge starts, or where the chain ends if none matches.
 fn first_corner(tree: Tree, chain: Chain, matches: fn(Arrow) -> Bool) -> Point {
-  proved require tree.is_sound()
+  proved require tree.is_sound() and tree.is_balanced()
   claim tree.has(result) and tree.has_corner(chain, result)
   claim tree.has_none_before(chain, result) or says(matches, tree.edge_before(chain, result), false)
   claim tree.has_none_after(chain, result) or says(matches, tree.edge_after(chain, result), true)
@@ -278,7 +279,7 @@ fn first_corner(tree: Tree, chain: Chain, matches: fn(Arrow) -> Bool) -> Point {
 // A bridge low in the tree may be hidden by one above it. Such a bridge lies beyond an edge that
 // has already been tried, so it's passed over, and `matches` only sees edges of the whole hull.
 pub fn first_edge(tree: Tree, chain: Chain, matches: fn(Arrow) -> Bool) -> Arrow? {
-  proved require tree.is_sound()
+  proved require tree.is_sound() and tree.is_balanced()
 
   // What's found matches, and the edge before it doesn't. If nothing is, the last edge doesn't.
   spec stop = result?.from else end_of(tree, chain)
@@ -292,8 +293,8 @@ pub fn first_edge(tree: Tree, chain: Chain, matches: fn(Arrow) -> Bool) -> Arrow
   proof extreme_is_corner(tree, least)
   proof extreme_is_corner(tree, greatest)
   var node: read Tree = tree, passed: Point? = none, found: Arrow? = none
-  while node is :branch(branch) {
-    decreases node.depth()
+  for level in 0..tree.height() {
+    invariant node.is_balanced() and level + node.height() <= tree.height()
     invariant holds_stretch(node, tree, chain, passed else least, found?.from else greatest)
     invariant tree.has_corner(chain, found?.from else greatest)
     invariant if passed is some(start) { says(matches, tree.edge_before(chain, start), false) }
@@ -303,6 +304,7 @@ pub fn first_edge(tree: Tree, chain: Chain, matches: fn(Arrow) -> Bool) -> Arrow
         and tree.edge_after(chain, edge.from) == edge
     }
 
+    :branch(branch) = node else break
     proof stretch_is_split(branch, tree, chain, passed else least, found?.from else greatest)
     bridge = branch.bridge(chain)
     if passed is some(start) and not chain.precedes(start, bridge.to) {

@@ -82,7 +82,9 @@ pub fn Places.vacate(edit self, point: Point, key: K) -> Change {
 
 // Returns none if the point wouldn't be a corner.
 fn corners_hidden_by(tree: Tree?, point: Point) -> List<Point>? {
-  proved require if tree is some(root) { root.is_sound() and not root.has(point) }
+  proved require if tree is some(root) {
+    root.is_sound() and root.is_balanced() and not root.has(point)
+  }
 
   if tree is some(root) { outline.corners_hidden_by(root, point) } else { some([]) }
 }

@@ -51,7 +51,7 @@ pub fn Branch.bridge(self, chain: Chain) -> Arrow {
   if chain == :lower { @lower } else { @upper }
 }
 
-fn Tree.height(self) -> Int {
+pub fn Tree.height(self) -> Int {
   match self {
     :leaf(_) => 0
     :branch(branch) => branch.height
@@ -350,9 +350,7 @@ spec fn lean_is_within(levels: Int, left: Tree, right: Tree) -> Bool {
   left.is_balanced() and right.is_balanced() and -levels <= left.height() - right.height() <= levels
 }
 
-pub spec fn Tree.depth(self) -> Int {
-  claim result >= 0
-
+spec fn Tree.depth(self) -> Int {
   :branch(branch) = self else return 0
   max(branch.left.depth(), branch.right.depth()) + 1
 }
