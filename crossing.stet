@@ -101,7 +101,10 @@ pub spec fn is_exit(tree: Tree, line: Arrow, contact: Contact) -> Bool {
 // Whether `a`, if it's on the line, or the segment from `a` to `b`, if it crosses from the line's
 // right to its left, meets the line no later than at `mark`.
 pub spec fn meets_line_by(line: Arrow, mark: Point, a: Point, b: Point) -> Bool {
-  if leftness(line, a) == 0 { return not chain_along(line).precedes(mark, a) }
+  if leftness(line, a) == 0 {
+    return if line.from < line.to { a <= mark } else { mark <= a }
+  }
+
   not (leftness(line, a) < 0 < leftness(line, b)) or leftness(join(a, b), mark) <= 0
 }
 

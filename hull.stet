@@ -38,6 +38,7 @@ pub type Hull<K: Key + Copy + Owned> { positions: Map<K, Point>, places: Places<
   }
 
 pub fn Hull.new() -> Hull<K> {
+  claim result.size() == 0
   claim every key: K { result.position_of(key) is none }
 
   Hull { positions: Map(), places: Places.new() }
@@ -47,6 +48,7 @@ pub fn Hull.new() -> Hull<K> {
 // it moves.
 pub fn Hull.insert(edit self, key: K, point: Point) -> ignorable Change {
   claim never panics except ["deep recursion"]
+  claim @size() == (old self).size() + Int((old self).position_of(key) is none)
   claim @position_of(key) == point
   claim every other: K {
     other == key or @position_of(other) == (old self).position_of(other)
@@ -56,10 +58,12 @@ pub fn Hull.insert(edit self, key: K, point: Point) -> ignorable Change {
     result.leads(before, after)
   }
 
+  // The new position comes first, so that a short move doesn't expose what it then hides again.
+  claim before Places.vacate(_, _, _) { Places.occupy(point: point) called }
+
   previous = @positions.put(key, point)
   if previous == point { return Change {} }
 
-  // The new position comes first, so that a short move doesn't expose what it then hides again.
   arrival = @places.occupy(point, key)
   if previous is some(vacated) {
     arrival.followed_by(@places.vacate(vacated, key))
@@ -73,6 +77,7 @@ pub fn Hull.insert(edit self, key: K, point: Point) -> ignorable Change {
 pub fn Hull.remove(edit self, key: K) -> ignorable Change? {
   claim never panics except ["deep recursion"]
   claim (result is none) == ((old self).position_of(key) is none)
+  claim @size() == (old self).size() - Int(result is not none)
   claim @position_of(key) is none
   claim every other: K {
     other == key or @position_of(other) == (old self).position_of(other)

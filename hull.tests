@@ -123,15 +123,14 @@ test "a move reports only its net effect" {
   expect hull.insert(4, at(9, -8)) == Change { exposed: [at(9, -8)], hidden: [at(9, -9)] }
 }
 
-test "several edits' changes add up to one" (
-  layout: Layout,
-  cells: List<Cell>,
-  moves: List<(Name, Cell)>,
-) {
+test "several edits' changes add up to one" (layout: Layout, cells: List<Cell>, steps: List<Step>) {
   var hull = hull_of(cells.map(cell => layout.place(cell))), total = Change {}
   before = hull.corners()
-  for (key, cell) in moves {
-    total = total.followed_by(hull.insert(key, layout.place(cell)))
+  for step in steps {
+    total = total.followed_by(match step {
+      :insert(key, cell) => hull.insert(key, layout.place(cell))
+      :remove(key) => hull.remove(key) else Change {}
+    })
   }
 
   expect_exact(total, before, hull.corners())
