@@ -5,6 +5,7 @@
 must only panic explicitly
 
 import big { Integer }
+import cost
 
 // Points are ordered by x, and then by y. That's the order from left to right in a plane that has
 // been sheared very slightly, and a shear changes no turn, so vertical lines need no special case.
@@ -64,6 +65,7 @@ pub spec fn sign_of(n: Int) -> Int {
 // Returns 1 if v points to the left of u, -1 if it points to the right, and 0 if they're parallel.
 pub fn turn(u: Arrow, v: Arrow) -> Int {
   claim result == sign_of(cross(u, v))
+  claim cost.steps() <= 1000
 
   if u.offset() is some(a) and v.offset() is some(b) { return Int(a.cross(b).sign()) }
   big_cross(u, v).sign()
@@ -79,6 +81,7 @@ pub fn Arrow.side_of(self, point: Point) -> Int {
 // Whether the lines u and v meet at or before `mark`, in the order of points. v has to point to the
 // left of u.
 pub fn meet_by(u: Arrow, v: Arrow, mark: Point) -> Bool {
+  claim cost.steps() <= 5000
   claim result == meeting_is_by(u, v, mark)
 
   to_v = Arrow { from: u.from, to: v.from }
@@ -94,18 +97,30 @@ pub fn meet_by(u: Arrow, v: Arrow, mark: Point) -> Bool {
 }
 
 fn big_meet_by(u: Arrow, v: Arrow, mark: Point) -> Bool {
+  claim cost.steps() <= 4000
   claim result == meeting_is_by(u, v, mark)
 
   to_v = Arrow { from: u.from, to: v.from }
   to_mark = Arrow { from: u.from, to: mark }
   part = big_cross(to_v, v)
   whole = big_cross(u, v)
-  by_x = u.big_width().mul(part).compare(to_mark.big_width().mul(whole))
-  by_y = u.big_height().mul(part).compare(to_mark.big_height().mul(whole))
+  by_x = times_cross(u.big_width(), part).compare(times_cross(to_mark.big_width(), whole))
+  by_y = times_cross(u.big_height(), part).compare(times_cross(to_mark.big_height(), whole))
   prove by_x == sign_of((u.to.x - u.from.x) * cross(to_v, v) - (mark.x - u.from.x) * cross(u, v))
   prove by_y == sign_of((u.to.y - u.from.y) * cross(to_v, v) - (mark.y - u.from.y) * cross(u, v))
   by_x < 0 or (by_x == 0 and by_y <= 0)
 }
+
+fn times_cross(length: Integer, area: Integer) -> Integer {
+  proved require word_count(length) <= 2 and word_count(area) <= 5
+  claim cost.steps() <= 400
+  claim word_count(result) <= 7
+  claim result.value() == length.value() * area.value()
+
+  length.mul(area)
+}
+
+spec fn word_count(n: Integer) -> Int { n.magnitude.limbs.size }
 
 // The lines meet part / whole of the way along u.
 pub spec fn meeting_is_by(u: Arrow, v: Arrow, mark: Point) -> Bool {
@@ -160,10 +175,23 @@ fn product(a: Int, b: i128) -> Wide {
 
 // The same as `cross`, for code to use.
 pub fn big_cross(u: Arrow, v: Arrow) -> Integer {
+  claim word_count(result) <= 5
+  claim cost.steps() <= 500
   claim result.value() == cross(u, v)
 
   u.big_width().mul(v.big_height()).sub(u.big_height().mul(v.big_width()))
 }
 
-fn Arrow.big_width(self) -> Integer { Integer.from_int(@to.x).sub_int(@from.x) }
-fn Arrow.big_height(self) -> Integer { Integer.from_int(@to.y).sub_int(@from.y) }
+fn Arrow.big_width(self) -> Integer {
+  claim cost.steps() <= 100
+  claim word_count(result) <= 2
+
+  Integer.from_int(@to.x).sub_int(@from.x)
+}
+
+fn Arrow.big_height(self) -> Integer {
+  claim cost.steps() <= 100
+  claim word_count(result) <= 2
+
+  Integer.from_int(@to.y).sub_int(@from.y)
+}

@@ -2,12 +2,16 @@
 //
 // Every answer is exact, for any coordinates. "Left" and "counterclockwise" suppose that x grows to
 // the right and y grows upward.
+//
+// The claims on `cost.steps()` say how a call's work grows with the tree. Their constants are
+// loose, and allow for big integers at every step.
 
 pub module
 
 must only panic explicitly
 must terminate
 
+import cost
 import ./change
 import ./crossing
 import ./geometry { leftness }
@@ -47,6 +51,10 @@ pub fn Hull.new() -> Hull<K> {
 // Puts a key at a point, and reports what that did to the corners. If the key was somewhere else,
 // it moves.
 pub fn Hull.insert(edit self, key: K, point: Point) -> ignorable Change {
+  claim if (old self).position_of(key) is none {
+    cost.steps() <= (old self).edit_budget(result.size())
+  }
+
   claim never panics except ["deep recursion"]
   claim @size() == (old self).size() + Int((old self).position_of(key) is none)
   claim @position_of(key) == point
@@ -75,6 +83,7 @@ pub fn Hull.insert(edit self, key: K, point: Point) -> ignorable Change {
 // Removes a key, and reports what that did to the corners. Its position stays if another key is at
 // it. Returns none if there's no such key.
 pub fn Hull.remove(edit self, key: K) -> ignorable Change? {
+  claim cost.steps() <= (old self).edit_budget(result?.size() else 0)
   claim never panics except ["deep recursion"]
   claim (result is none) == ((old self).position_of(key) is none)
   claim @size() == (old self).size() - Int(result is not none)
@@ -107,6 +116,7 @@ pub fn Hull.keys_at(self, point: Point) -> List<K> {
 // The corners, counterclockwise from the leftmost, or the lower of the two leftmost. If all the
 // points are in line, these are just the ends.
 pub fn Hull.corners(self) -> List<Point> {
+  claim cost.steps() <= 1000 * @places.levels() * (result.size + 1)
   claim never panics except ["deep recursion"]
 
   // Each corner is some key's position, and is listed once.
@@ -129,6 +139,7 @@ pub fn Hull.corners(self) -> List<Point> {
 
 // Says whether a point is inside the hull, on its boundary or outside it.
 pub fn Hull.locate(self, point: Point) -> Location {
+  claim cost.steps() <= 20_000 * @places.levels()
   claim never panics except ["deep recursion"]
   claim if @corners() returns ring {
     (result != :outside) == is_within(point, ring) and (result == :inside) == is_inside(point, ring)
@@ -140,6 +151,7 @@ pub fn Hull.locate(self, point: Point) -> Location {
 // The corners where the two tangents from an outside point touch the hull. Returns none if the
 // point isn't outside, or if the hull is empty.
 pub fn Hull.tangents(self, point: Point) -> Tangents? {
+  claim cost.steps() <= 20_000 * @places.levels()
   claim never panics except ["deep recursion"]
   claim if @corners() returns ring {
     (result is none) == (ring.is_empty() or is_within(point, ring))
@@ -160,6 +172,7 @@ pub fn Hull.tangents(self, point: Point) -> Tangents? {
 // The corner that's farthest in a direction, such as (0, 1) for the highest. Of two that are
 // equally far, it's the one on your left as you face that way. Returns none if the hull is empty.
 pub fn Hull.farthest(self, direction: Point) -> Point? fails NoDirection {
+  claim cost.steps() <= 20_000 * @places.levels()
   claim never panics except ["deep recursion"]
   claim fails == (direction == Point { x: 0, y: 0 })
   claim if succeeds and result is some(corner) and @corners() returns ring { ring.has(corner) }
@@ -186,6 +199,7 @@ pub fn Hull.farthest(self, direction: Point) -> Point? fails NoDirection {
 // Where the endless line through two points enters the hull and leaves it, as it heads from the
 // first point toward the second. Returns none if it misses.
 pub fn Hull.crossing(self, from: Point, toward: Point) -> Crossing? fails NoDirection {
+  claim cost.steps() <= 20_000 * @places.levels()
   claim never panics except ["deep recursion"]
   spec line = Arrow { from, to: toward }
   spec backward = Arrow { from: toward, to: from }
@@ -210,6 +224,11 @@ pub spec fn is_as_far(corner: Point, point: Point, direction: Point) -> Bool {
   (x, y) = (corner.x - point.x, corner.y - point.y)
   ahead = x * direction.x + y * direction.y
   ahead > 0 or (ahead == 0 and y * direction.x - x * direction.y >= 0)
+}
+
+// The steps that an edit may take, if this many corners come or go.
+spec fn Hull.edit_budget(self, changed: Int) -> Int {
+  700_000 * @places.levels() * (@places.levels() + changed)
 }
 
 proof fn rightmost_is_farthest(corner: Point, point: Point, direction: Point) {
