@@ -36,8 +36,6 @@ pub fn find(tree: Tree, line: Arrow) -> Crossing? {
   backward = Arrow { from: line.to, to: line.from }
   right = rightmost(tree, line)
   left = rightmost(tree, backward)
-  proof rightmost_is_least_left(tree, line, right)
-  proof rightmost_is_least_left(tree, backward, left)
   if line.side_of(right) > 0 or line.side_of(left) < 0 { return none }
 
   Crossing {
@@ -61,10 +59,7 @@ fn exit_of(tree: Tree, line: Arrow, right: Point, left: Point) -> Contact {
   claim cost.steps() <= 5000 * (tree.height() + 1)
   claim is_exit(tree, line, result)
 
-  if line.side_of(right) == 0 {
-    proof leaves_at_rightmost(tree, line, right)
-    return :corner(right)
-  }
+  if line.side_of(right) == 0 { return :corner(right) }
 
   // That way starts on one chain and ends on the other.
   near = chain_along(line)

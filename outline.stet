@@ -39,7 +39,6 @@ pub fn corners(tree: Tree) -> List<Point> {
   proof extreme_is_corner(tree, least)
   proof extreme_is_corner(tree, greatest)
   proof corners_are_points(tree)
-  prove if least == greatest { is_listed_by(join(least, greatest), found) }
   if least == greatest { return found }
 
   push_corners(tree, :lower, least, greatest, edit found)
@@ -49,7 +48,6 @@ pub fn corners(tree: Tree) -> List<Point> {
   proof goes_around_once(tree, ring, turn_at)
   proof walk_is_in_order(tree, ring, turn_at)
   _ = found.pop()  // That's `least` again.
-  prove is_listed_by(join(least, greatest), found)
   found
 }
 

@@ -22,7 +22,6 @@ proof fn turns_left(tree: Tree, chain: Chain, a: Point, corner: Point, c: Point)
   if applies {
     has_edge_after(tree, chain, a, corner, c)
     edge = tree.edge_after(chain, corner)
-    prove allows(a, edge) and allows(c, edge) and edge.from == corner
     in_order(chain, join(a, corner), edge, join(corner, c))
   }
 }
@@ -58,8 +57,10 @@ proof fn listed_corners_turn_left(tree: Tree, diagonal: Arrow, a: Point, b: Poin
     diagonal_parts_chains(tree, diagonal, a)
     diagonal_parts_chains(tree, diagonal, b)
     diagonal_parts_chains(tree, diagonal, c)
+
+    // Any of the three may be the one in the middle.
     turns_left(tree, chain_of(diagonal, a), c, a, b)
-    turns_left(tree, chain_of(diagonal, b), a, b, c)
+    turns_left(tree, chain_of(diagonal, b), a, b, c)  // This one, if all are on one chain.
     turns_left(tree, chain_of(diagonal, c), b, c, a)
   }
 }
@@ -108,6 +109,8 @@ proof fn arc_is_outside_chord(
   listed_corners_turn_left(tree, diagonal, start, corner, end)
   listed_corners_turn_left(tree, diagonal, corner, end, start)
   listed_corners_turn_left(tree, diagonal, end, start, corner)
+
+  // In the other three orders, the corner is to the chord's left.
   listed_corners_turn_left(tree, diagonal, start, end, corner)
   listed_corners_turn_left(tree, diagonal, end, corner, start)
   listed_corners_turn_left(tree, diagonal, corner, start, end)
@@ -143,10 +146,8 @@ proof fn pass_is_arc(
   }
 
   extreme_is_corner(tree, diagonal.from)
-  extreme_is_corner(tree, diagonal.to)
   diagonal_parts_chains(tree, diagonal, at)
   diagonal_parts_chains(tree, diagonal, end)
-  diagonal_parts_chains(tree, diagonal, stop)
 }
 
 // A walk up the lower chain and back down the upper one lists the corners in order.
@@ -170,7 +171,6 @@ proof fn walk_is_in_order(tree: Tree, ring: [Point], turn_at: Int) {
     leftness(diagonal, ring[i]) > 0 and tree.has(ring[i])
   } by {
     edge_joins_corners(tree, :upper, join(ring[i], ring[i + 1]))
-    prove tree.has_edge_on(:upper, join(ring[i - 1], ring[i]))
     diagonal_parts_chains(tree, diagonal, ring[i])
   }
 

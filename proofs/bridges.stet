@@ -51,8 +51,6 @@ proof fn above_chord(chain: Chain, line: Arrow, a: Point, q: Point, c: Point) {
   claim leftness(line, q) >= 0
   claim if leftness(line, a) > 0 or leftness(line, c) > 0 { leftness(line, q) > 0 }
 
-  prove cross(join(q, c), join(a, q)) == leftness(join(a, c), q)
-
   in_order(chain, join(q, c), join(a, q), line)
 }
 

@@ -27,7 +27,6 @@ pub proof fn end_is_corner(tree: Tree, chain: Chain, edge: Arrow, end: Point) {
 
   if tree is :branch(branch) {
     bridge = branch.bridge(chain)
-    prove allows(bridge.from, edge) and allows(bridge.to, edge) and allows(end, bridge)
     if chain.precedes(bridge.from, end) and chain.precedes(end, bridge.to) {
       above_chord(chain, edge, bridge.from, end, bridge.to)
       prove leftness(edge, end) == 0

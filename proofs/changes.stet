@@ -16,7 +16,6 @@ proof fn has_edge_leaving(tree: Tree, corner: Point) {
   require tree.is_sound(), tree.is_corner(corner)
   claim tree.has_edge(edge_leaving(tree, corner)) and edge_leaving(tree, corner).from == corner
 
-  corners_are_points(tree)
   if tree.has_none_after(:lower, corner) or tree.has_none_after(:upper, corner) {
     extreme_is_corner(tree, corner)
   }
@@ -108,7 +107,6 @@ proof fn outside_point_cuts_off(
 
       // In the new hull, the corner comes after the point's neighbors.
       diagonal = join(start_of(grown, :lower), end_of(grown, :lower))
-      prove allows(corner, join(seen.left, point)) and allows(corner, join(point, seen.right))
       arc_is_outside_chord(grown, diagonal, seen.left, corner, point)
       arc_is_outside_chord(grown, diagonal, point, corner, seen.right)
       arc_is_outside_chord(grown, diagonal, seen.left, corner, seen.right)

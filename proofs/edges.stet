@@ -57,7 +57,6 @@ proof fn end_is_not_passed(chain: Chain, edge: Arrow, other: Arrow, end: Point) 
   claim not (chain.precedes(edge.from, end) and chain.precedes(end, edge.to))
 
   if chain.precedes(edge.from, end) and chain.precedes(end, edge.to) {
-    prove leftness(other, end) == 0
     above_chord(chain, other, edge.from, end, edge.to)
   }
 }
@@ -68,9 +67,7 @@ pub proof fn edges_are_apart(tree: Tree, chain: Chain, a: Arrow, b: Arrow) {
   claim a == b or not chain.precedes(b.from, a.to) or not chain.precedes(a.from, b.to)
 
   end_is_not_passed(chain, a, b, b.from)
-  end_is_not_passed(chain, a, b, b.to)
   end_is_not_passed(chain, b, a, a.from)
-  end_is_not_passed(chain, b, a, a.to)
 }
 
 pub proof fn corner_is_point(tree: Tree, chain: Chain, corner: Point) {
@@ -91,15 +88,12 @@ pub proof fn has_edge_after(tree: Tree, chain: Chain, low: Point, point: Point, 
 
   if tree is :branch(branch) {
     bridge = branch.bridge(chain)
-    along_chain(chain, branch)
     if chain.precedes(point, bridge.from) {
       has_edge_after(branch.first(chain), chain, low, point, bridge.from)
-      prove edge == branch.first(chain).edge_after(chain, point)
       end_is_not_passed(chain, edge, bridge, bridge.from)
       first_keeps_edge(chain, branch, edge)
     } else if not chain.precedes(point, bridge.to) {
       has_edge_after(branch.second(chain), chain, bridge.to, point, high)
-      prove edge == branch.second(chain).edge_after(chain, point)
       end_is_not_passed(chain, edge, bridge, bridge.to)
       second_keeps_edge(chain, branch, edge)
     }
@@ -118,15 +112,12 @@ pub proof fn has_edge_before(tree: Tree, chain: Chain, low: Point, point: Point,
 
   if tree is :branch(branch) {
     bridge = branch.bridge(chain)
-    along_chain(chain, branch)
     if chain.precedes(bridge.to, point) {
       has_edge_before(branch.second(chain), chain, bridge.to, point, high)
-      prove edge == branch.second(chain).edge_before(chain, point)
       end_is_not_passed(chain, edge, bridge, bridge.to)
       second_keeps_edge(chain, branch, edge)
     } else if not chain.precedes(bridge.from, point) {
       has_edge_before(branch.first(chain), chain, low, point, bridge.from)
-      prove edge == branch.first(chain).edge_before(chain, point)
       end_is_not_passed(chain, edge, bridge, bridge.from)
       first_keeps_edge(chain, branch, edge)
     }
@@ -142,6 +133,8 @@ pub proof fn edge_joins_corners(tree: Tree, chain: Chain, edge: Arrow) {
   end_is_corner(tree, chain, edge, edge.from)
   end_is_corner(tree, chain, edge, edge.to)
   has_edge_after(tree, chain, edge.from, edge.from, edge.to)
+
+  // Two edges that share an end overlap, so they're the same.
   edges_are_apart(tree, chain, edge, tree.edge_after(chain, edge.from))
   has_edge_before(tree, chain, edge.from, edge.to, edge.to)
   edges_are_apart(tree, chain, edge, tree.edge_before(chain, edge.to))

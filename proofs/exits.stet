@@ -6,28 +6,6 @@ spec fn is_reaching(tree: Tree, line: Arrow, edge: Arrow) -> Bool {
   tree.has_edge(edge) and leftness(line, edge.from) < 0 <= leftness(line, edge.to)
 }
 
-proof fn rightmost_is_least_left(tree: Tree, line: Arrow, corner: Point) {
-  require every point: Point {
-    if tree.has(point) { is_as_far_right(corner, point, line) }
-  }
-
-  claim if leftness(line, corner) > 0 { is_all_left(tree, line) }
-}
-
-// The line has no point on its right, and `corner` is the farthest along it.
-proof fn leaves_at_rightmost(tree: Tree, line: Arrow, corner: Point) {
-  require tree.is_corner(corner), leftness(line, corner) == 0
-  require every point: Point {
-    if tree.has(point) { is_as_far_right(corner, point, line) }
-  }
-
-  claim is_exit(tree, line, :corner(corner))
-
-  prove every point: Point {
-    if tree.has(point) { cross(line, join(corner, point)) == leftness(line, point) }
-  }
-}
-
 // An edge comes from the line's right, and ends on it.
 proof fn leaves_at_edge_end(tree: Tree, line: Arrow, edge: Arrow) {
   require tree.is_sound(), tree.has_edge(edge)
@@ -82,10 +60,9 @@ proof fn mean_is_on_both(
 
   claim is_on(place, line) and is_on(place, edge)
 
-  prove from_weight * leftness(line, edge.from) + to_weight * leftness(line, edge.to) == 0
-  prove scaled_leftness(line, x, y, total)
-    == from_weight * leftness(line, edge.from) + to_weight * leftness(line, edge.to)
   ratio_is_on(place, line, x, y, total)
+
+  // Any mean of the edge's ends is on the edge's own line.
   ratio_is_on(place, edge, x, y, total)
 }
 
@@ -104,8 +81,6 @@ proof fn ratio_is_on(place: (Fraction, Fraction), line: Arrow, x: Int, y: Int, t
   (y_top, y_bottom) = (place.1.numerator.value(), place.1.denominator.value())
   across = (x_top - line.from.x * x_bottom) * y_bottom
   up = (y_top - line.from.y * y_bottom) * x_bottom
-  prove across * total == (x - line.from.x * total) * x_bottom * y_bottom
-  prove up * total == (y - line.from.y * total) * x_bottom * y_bottom
   prove ((line.to.x - line.from.x) * up - (line.to.y - line.from.y) * across) * total
     == scaled_leftness(line, x, y, total) * x_bottom * y_bottom
 }

@@ -16,8 +16,6 @@ proof fn leaves_fit_between(tree: Tree, low: Int, high: Int) {
   if tree is :branch(branch) {
     leaves_fit_between(branch.left, low, rank(branch.split))
     leaves_fit_between(branch.right, rank(branch.split), high)
-  } else if tree is :leaf(only) {
-    prove tree.has(only)
   }
 }
 

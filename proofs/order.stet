@@ -14,7 +14,6 @@ proof fn order_is_unique(a: [Point], b: [Point]) {
       if is_listed_by(diagonal, a) { a == b }
     } by {
       if is_listed_by(diagonal, a) {
-        prove is_listed_by(diagonal, b)
         same_members_sorted(a, b, (p, q) => is_listed_before(diagonal, p, q))
       }
     }

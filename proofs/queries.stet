@@ -60,7 +60,6 @@ proof fn stretch_is_split(branch: tree.Branch, tree: Tree, chain: Chain, start: 
 
   chain_is_spliced(chain, branch)
   if chain.precedes(start, bridge.to) and chain.precedes(bridge.from, end) {
-    prove is_step(:branch(branch), chain, start, end, bridge)
     edge_joins_corners(tree, chain, bridge)
   }
 }
@@ -70,6 +69,8 @@ proof fn corners_are_points(tree: Tree) {
     if tree.is_corner(point) { tree.has(point) }
   } by {
     if tree.has_corner(:lower, point) { corner_is_point(tree, :lower, point) }
+
+    // The same goes for the upper chain.
     if tree.has_corner(:upper, point) { corner_is_point(tree, :upper, point) }
   }
 }
@@ -178,14 +179,12 @@ proof fn left_tangent_is_here(tree: Tree, chain: Chain, viewer: Point, corner: P
   } by {
     has_edge_into(tree, chain, corner)
     has_edge_out_of(tree, chain, corner)
-    prove chain.precedes(corner, viewer)
     if tree.has(point) and chain.precedes(corner, point) {
       prove allows(point, after) and after.from == corner
       prove leftness(after, viewer) < 0
         or (leftness(after, viewer) == 0 and chain.precedes(after.to, viewer))
       in_order(chain, join(corner, viewer), after, join(corner, point))
     } else if tree.has(point) and chain.precedes(point, corner) {
-      prove allows(point, before) and before.to == corner
       in_order(chain, join(point, corner), before, join(corner, viewer))
     }
   }
@@ -210,7 +209,6 @@ proof fn right_tangent_is_here(tree: Tree, chain: Chain, viewer: Point, corner: 
     has_edge_out_of(tree, chain, corner)
     prove chain.precedes(viewer, corner)
     if tree.has(point) and chain.precedes(corner, point) {
-      prove allows(point, after) and after.from == corner
       in_order(chain, join(viewer, corner), after, join(corner, point))
     } else if tree.has(point) and chain.precedes(point, corner) {
       prove allows(point, before) and before.to == corner
