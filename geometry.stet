@@ -111,6 +111,7 @@ fn big_meet_by(u: Arrow, v: Arrow, mark: Point) -> Bool {
   by_x < 0 or (by_x == 0 and by_y <= 0)
 }
 
+// `big` has no claims on its steps, so this one bounds them by the sizes of the numbers.
 fn times_cross(length: Integer, area: Integer) -> Integer {
   proved require word_count(length) <= 2 and word_count(area) <= 5
   claim cost.steps() <= 400
@@ -183,6 +184,7 @@ pub fn big_cross(u: Arrow, v: Arrow) -> Integer {
 }
 
 fn Arrow.big_width(self) -> Integer {
+  claim result.value() == @to.x - @from.x
   claim cost.steps() <= 100
   claim word_count(result) <= 2
 
@@ -190,6 +192,7 @@ fn Arrow.big_width(self) -> Integer {
 }
 
 fn Arrow.big_height(self) -> Integer {
+  claim result.value() == @to.y - @from.y
   claim cost.steps() <= 100
   claim word_count(result) <= 2
 

@@ -51,11 +51,6 @@ pub fn Hull.new() -> Hull<K> {
 // Puts a key at a point, and reports what that did to the corners. If the key was somewhere else,
 // it moves.
 pub fn Hull.insert(edit self, key: K, point: Point) -> ignorable Change {
-  claim if (old self).position_of(key) is none {
-    cost.steps() <= (old self).edit_budget(result.size())
-  }
-
-  claim never panics except ["deep recursion"]
   claim @size() == (old self).size() + Int((old self).position_of(key) is none)
   claim @position_of(key) == point
   claim every other: K {
@@ -68,6 +63,11 @@ pub fn Hull.insert(edit self, key: K, point: Point) -> ignorable Change {
 
   // The new position comes first, so that a short move doesn't expose what it then hides again.
   claim before Places.vacate(_, _, _) { Places.occupy(point: point) called }
+
+  claim never panics except ["deep recursion"]
+  claim if (old self).position_of(key) is none {
+    cost.steps() <= (old self).edit_budget(result.size())
+  }
 
   previous = @positions.put(key, point)
   if previous == point { return Change {} }
@@ -83,8 +83,6 @@ pub fn Hull.insert(edit self, key: K, point: Point) -> ignorable Change {
 // Removes a key, and reports what that did to the corners. Its position stays if another key is at
 // it. Returns none if there's no such key.
 pub fn Hull.remove(edit self, key: K) -> ignorable Change? {
-  claim cost.steps() <= (old self).edit_budget(result?.size() else 0)
-  claim never panics except ["deep recursion"]
   claim (result is none) == ((old self).position_of(key) is none)
   claim @size() == (old self).size() - Int(result is not none)
   claim @position_of(key) is none
@@ -95,6 +93,9 @@ pub fn Hull.remove(edit self, key: K) -> ignorable Change? {
   claim if (old self).corners() returns before and @corners() returns after {
     if result is some(change) { change.leads(before, after) } else { after == before }
   }
+
+  claim never panics except ["deep recursion"]
+  claim cost.steps() <= (old self).edit_budget(result?.size() else 0)
 
   point = try @positions.swap_remove(key)
   @places.vacate(point, key)
@@ -107,8 +108,9 @@ pub fn Hull.position_of(self, key: K) -> Point? { @positions.get(key) }
 
 // The keys that are at a point, in no particular order.
 pub fn Hull.keys_at(self, point: Point) -> List<K> {
-  claim never panics
   claim every key: K { result.has(key) == (@position_of(key) == point) }
+
+  claim never panics
 
   if @places.keys.get(point) is some(keys) { keys.keys() } else { [] }
 }
@@ -116,13 +118,9 @@ pub fn Hull.keys_at(self, point: Point) -> List<K> {
 // The corners, counterclockwise from the leftmost, or the lower of the two leftmost. If all the
 // points are in line, these are just the ends.
 pub fn Hull.corners(self) -> List<Point> {
-  claim cost.steps() <= 1000 * @places.levels() * (result.size + 1)
-  claim never panics except ["deep recursion"]
-
   // Each corner is some key's position, and is listed once.
   claim every corner in result { not @keys_at(corner).is_empty() }
-  claim are_distinct(result) and geometry.is_in_order(result)
-  claim every point: Point { result.has(point) == @places.is_corner(point) }
+  claim are_distinct(result)
 
   // Every position is to the left of each edge, or on it. It's never in line beyond an edge's ends,
   // so no three corners are in line.
@@ -134,16 +132,24 @@ pub fn Hull.corners(self) -> List<Point> {
     }
   }
 
+  // The proofs about changes rest on these two.
+  claim geometry.is_in_order(result)
+  claim every point: Point { result.has(point) == @places.is_corner(point) }
+
+  claim never panics except ["deep recursion"]
+  claim cost.steps() <= 1000 * @places.levels() * (result.size + 1)
+
   if @places.tree is some(tree) { outline.corners(tree) } else { [] }
 }
 
 // Says whether a point is inside the hull, on its boundary or outside it.
 pub fn Hull.locate(self, point: Point) -> Location {
-  claim cost.steps() <= 20_000 * @places.levels()
-  claim never panics except ["deep recursion"]
   claim if @corners() returns ring {
     (result != :outside) == is_within(point, ring) and (result == :inside) == is_inside(point, ring)
   }
+
+  claim never panics except ["deep recursion"]
+  claim cost.steps() <= 20_000 * @places.levels()
 
   if @places.tree is some(tree) { outline.locate(tree, point) } else { :outside }
 }
@@ -151,8 +157,6 @@ pub fn Hull.locate(self, point: Point) -> Location {
 // The corners where the two tangents from an outside point touch the hull. Returns none if the
 // point isn't outside, or if the hull is empty.
 pub fn Hull.tangents(self, point: Point) -> Tangents? {
-  claim cost.steps() <= 20_000 * @places.levels()
-  claim never panics except ["deep recursion"]
   claim if @corners() returns ring {
     (result is none) == (ring.is_empty() or is_within(point, ring))
       and if result is some(seen) { ring.has(seen.left) and ring.has(seen.right) }
@@ -166,14 +170,15 @@ pub fn Hull.tangents(self, point: Point) -> Tangents? {
     }
   }
 
+  claim never panics except ["deep recursion"]
+  claim cost.steps() <= 20_000 * @places.levels()
+
   outline.tangents(try @places.tree, point)
 }
 
 // The corner that's farthest in a direction, such as (0, 1) for the highest. Of two that are
 // equally far, it's the one on your left as you face that way. Returns none if the hull is empty.
 pub fn Hull.farthest(self, direction: Point) -> Point? fails NoDirection {
-  claim cost.steps() <= 20_000 * @places.levels()
-  claim never panics except ["deep recursion"]
   claim fails == (direction == Point { x: 0, y: 0 })
   claim if succeeds and result is some(corner) and @corners() returns ring { ring.has(corner) }
   claim if succeeds {
@@ -188,6 +193,9 @@ pub fn Hull.farthest(self, direction: Point) -> Point? fails NoDirection {
     }
   }
 
+  claim never panics except ["deep recursion"]
+  claim cost.steps() <= 20_000 * @places.levels()
+
   if direction.x == 0 and direction.y == 0 { fail NoDirection {} }
 
   // This is the direction turned a quarter left, without negating a number that may be the least
@@ -199,8 +207,6 @@ pub fn Hull.farthest(self, direction: Point) -> Point? fails NoDirection {
 // Where the endless line through two points enters the hull and leaves it, as it heads from the
 // first point toward the second. Returns none if it misses.
 pub fn Hull.crossing(self, from: Point, toward: Point) -> Crossing? fails NoDirection {
-  claim cost.steps() <= 20_000 * @places.levels()
-  claim never panics except ["deep recursion"]
   spec line = Arrow { from, to: toward }
   spec backward = Arrow { from: toward, to: from }
   claim fails == (from == toward)
@@ -211,6 +217,9 @@ pub fn Hull.crossing(self, from: Point, toward: Point) -> Crossing? fails NoDire
 
   // A line only misses if all the positions are on one side of it.
   claim if succeeds and result is none { @is_all_left_of(line) or @is_all_left_of(backward) }
+
+  claim never panics except ["deep recursion"]
+  claim cost.steps() <= 20_000 * @places.levels()
 
   if from == toward { fail NoDirection {} }
   crossing.find(try @places.tree, Arrow { from, to: toward })
@@ -229,11 +238,6 @@ pub spec fn is_as_far(corner: Point, point: Point, direction: Point) -> Bool {
 // The steps that an edit may take, if this many corners come or go.
 spec fn Hull.edit_budget(self, changed: Int) -> Int {
   700_000 * @places.levels() * (@places.levels() + changed)
-}
-
-proof fn rightmost_is_farthest(corner: Point, point: Point, direction: Point) {
-  spec heading = Arrow { from: Point { x: direction.y, y: 0 }, to: Point { x: 0, y: direction.x } }
-  claim if outline.is_as_far_right(corner, point, heading) { is_as_far(corner, point, direction) }
 }
 
 // Whether a point is inside a convex polygon, or on its boundary.
@@ -262,4 +266,10 @@ pub spec fn leaves_at(contact: Contact, line: Arrow, ring: [Point]) -> Bool {
       every b in ring { crossing.meets_line_by(line, corner, a, b) }
     }
   }
+}
+
+// Turned a quarter left, a direction has the farthest point on its right.
+proof fn rightmost_is_farthest(corner: Point, point: Point, direction: Point) {
+  spec heading = Arrow { from: Point { x: direction.y, y: 0 }, to: Point { x: 0, y: direction.x } }
+  claim if outline.is_as_far_right(corner, point, heading) { is_as_far(corner, point, direction) }
 }

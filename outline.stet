@@ -7,10 +7,10 @@ import ./geometry {
   Arrow, Point, cross, is_in_order, is_listed_before, is_listed_by, leftness, turn,
 }
 import ./tree {
-  Chain, Tree, allows, are_distinct, chain_is_spliced, extreme_is_corner, goes_around_once, join,
-  in_order, corner_is_point, has_edge_after, has_edge_before, edge_joins_corners,
-  edge_leaves_corner, spanned_point_is_allowed, point_past_end_is_outside, end_is_corner,
-  corner_is_not_passed, crosses_are_related,
+  Branch, Chain, Tree, allows, are_distinct, chain_is_spliced, corner_is_not_passed,
+  corner_is_point, crosses_are_related, edge_joins_corners, edge_leaves_corner, end_is_corner,
+  extreme_is_corner, goes_around_once, has_edge_after, has_edge_before, in_order, join,
+  point_past_end_is_outside, spanned_point_is_allowed,
 }
 
 pub type Location = inside | boundary | outside
@@ -59,7 +59,6 @@ pub fn corners_hidden_by(tree: Tree, point: Point) -> List<Point>? {
     are_distinct(hidden) and every corner in hidden { tree.is_corner(corner) }
   }
 
-  claim not tree.is_corner(point)
   claim every grown: Tree {
     every corner: Point {
       if is_grown(grown, tree, point) {
@@ -81,7 +80,6 @@ pub fn corners_hidden_by(tree: Tree, point: Point) -> List<Point>? {
     }
   }
 
-  proof corners_are_points(tree)
   neighbors = try tangents(tree, point)
   corners_between(tree, neighbors.left, neighbors.right)
 }
@@ -366,6 +364,8 @@ pub fn end_of(tree: Tree, chain: Chain) -> Point {
 fn push_corners(tree: Tree, chain: Chain, start: Point, end: Point, edit found: List<Point>) {
   proved require tree.is_sound() and tree.has_corner(chain, start) and tree.has_corner(chain, end)
   proved require not chain.precedes(end, start)
+  spec is_fresh = are_distinct(old found)
+    and every point in old found { not is_passed(tree, chain, start, end, point) }
   claim if tree.is_balanced() {
     cost.steps() <= 10 + 100 * tree.height() * (found.size - (old found).size)
   }
@@ -383,10 +383,7 @@ fn push_corners(tree: Tree, chain: Chain, start: Point, end: Point, edit found: 
 
   claim if start != end { found.last() == end and found.size > (old found).size }
   claim if start == end { found == old found }
-  claim if are_distinct(old found)
-      and every point in old found { not is_passed(tree, chain, start, end, point) } {
-    are_distinct(found)
-  }
+  claim if is_fresh { are_distinct(found) }
 
   if start == end { return }
   :branch(branch) = tree else never  // A tree with two corners is a branch.
@@ -398,7 +395,9 @@ fn push_corners(tree: Tree, chain: Chain, start: Point, end: Point, edit found: 
     push_corners(branch.first(chain), chain, start, end, edit found)
   } else {
     push_corners(branch.first(chain), chain, start, bridge.from, edit found)
+    prove if is_fresh { are_distinct(found) and not found.has(bridge.to) }
     found.push(bridge.to)
+    prove if is_fresh { are_distinct(found) }
     push_corners(branch.second(chain), chain, bridge.to, end, edit found)
   }
 }

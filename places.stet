@@ -94,5 +94,6 @@ fn corners_hidden_by(tree: Tree?, point: Point) -> List<Point>? {
     root.is_sound() and root.is_balanced() and not root.has(point)
   }
 
+  proof if tree is some(root) { outline.corners_are_points(root) }
   if tree is some(root) { outline.corners_hidden_by(root, point) } else { some([]) }
 }

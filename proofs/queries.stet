@@ -39,7 +39,7 @@ spec fn holds_stretch(node: Tree, tree: Tree, chain: Chain, start: Point, end: P
 }
 
 // A stretch lies in one child, or else the bridge is an edge that splits it between the two.
-proof fn stretch_is_split(branch: tree.Branch, tree: Tree, chain: Chain, start: Point, end: Point) {
+proof fn stretch_is_split(branch: Branch, tree: Tree, chain: Chain, start: Point, end: Point) {
   spec bridge = branch.bridge(chain)
 
   require tree.is_sound(), holds_stretch(:branch(branch), tree, chain, start, end)
@@ -64,7 +64,7 @@ proof fn stretch_is_split(branch: tree.Branch, tree: Tree, chain: Chain, start: 
   }
 }
 
-proof fn corners_are_points(tree: Tree) {
+pub proof fn corners_are_points(tree: Tree) {
   claim every point: Point {
     if tree.is_corner(point) { tree.has(point) }
   } by {
