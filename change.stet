@@ -14,6 +14,7 @@ pub fn Change.is_empty(self) -> Bool { @exposed.is_empty() and @hidden.is_empty(
 // The net effect of this change and the one that came right after it.
 pub fn Change.followed_by(self, next: Change) -> Change {
   claim never panics
+  claim terminates
   claim every point: Point {
     result.exposed.has(point)
       == ((@exposed.has(point) and not next.hidden.has(point))
@@ -39,6 +40,7 @@ pub fn Change.followed_by(self, next: Change) -> Change {
 // that `Hull.corners` gives them.
 pub fn Change.apply(self, edit corners: List<Point>) {
   claim never panics except ["deep recursion"]
+  claim terminates
   claim every after: List<Point> {
     if is_in_order(old corners) and is_in_order(after) and @leads(old corners, after) {
       corners == after

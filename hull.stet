@@ -65,6 +65,7 @@ pub fn Hull.insert(edit self, key: K, point: Point) -> ignorable Change {
   claim before Places.vacate(_, _, _) { Places.occupy(point: point) called }
 
   claim never panics except ["deep recursion"]
+  claim terminates
   claim if (old self).position_of(key) is none {
     cost.steps() <= (old self).edit_budget(result.size())
   }
