@@ -60,16 +60,54 @@ With a million points, bench/main.stet measured 2 to 7 µs for an edit, 0.1 to 6
 about 350 bytes for each point. Points that are 2^63 or more apart need big integers, which are slower.
 
 ## What's proved
-These hold after any edits, for calls that return. The proofs are checked with Ints as keys.
+These hold after any edits, for any coordinates. The proofs are checked with Ints as keys, and rely on
+the claims of std and `big`.
+
+**The hull**
 - `corners()` is exactly the hull of the keys' positions. Each corner is a position, none is listed
   twice or is in line with its neighbors, and no position lies outside an edge.
-- An edit changes only its own key, and `keys_at` lists just the keys at a point. So a position
-  counts toward the hull until its last key is removed.
-- The tree stays balanced, with no path longer than 2 log₂ n + 1.
-- The two tests that the geometry rests on, of which way a turn goes and of where two lines meet,
-  are exact and never overflow.
+- An edit changes only its own key, `size()` follows it, and `keys_at` lists just the keys at a point.
+  So a position counts toward the hull until its last key is removed.
 
-The reported changes, `apply`, `followed_by`, `farthest`, `crossing`, `tangents` and `locate` are only
-tested. They're compared with a slow model on generated edits, including the ends of Int's range, and
-the queries also on every subset of a 3 by 3 grid. That calls return without a panic, and how long
-they take, are only tested too, with 200,000 corners in test/large.stet.
+**Changes**
+- `insert` and `remove` report exactly the corners that came and went, each of them once.
+- Applying that to the previous corners gives exactly the new list, in order. So does applying any
+  number of changes that were added up by `followed_by`. proved.stet states both.
+
+**Queries**
+- `farthest` gives a corner that no position is beyond, with ties broken as the table says.
+- `locate` agrees with testing the point against every edge.
+- `tangents` returns none just when the point isn't outside or the hull is empty. Otherwise it gives
+  two corners, and no position is beyond either tangent, or behind the corner that it touches.
+- `crossing` returns none just when all the positions are on one side of the line. Otherwise it gives
+  the edge or corner where the line first meets the hull, and the one where it last does.
+- `farthest` and `crossing` fail just when the direction has no length.
+
+**Panics and time**
+- The edits, those four queries, `corners`, `apply` and `followed_by` always end. They don't panic or
+  overflow, unless memory or the stack runs out.
+- The tree stays balanced, with no path longer than 2 log₂ n + 1. Those queries' steps are bounded in
+  proportion to its height, and `corners()` takes that many for each corner. A removal, or an insert
+  under a new key, takes the square of the height, plus the height for each corner that comes or
+  goes. These bounds have loose constants, and suppose that a Map's call costs the size of its key.
+- A move adds its new position before it gives up the old one.
+
+## What's checked at run time
+A crossing's coordinates are proved to be exactly its corner, or exactly on both its edge and the
+line, with positive denominators. But `big` doesn't prove its gcd, so that it divides both parts of
+a fraction is checked on every call of `entry_point()` and `exit_point()`.
+
+`stet add` reports 2 calls of `panic` and 5 unproved guards. One call is that check. The other is in
+`Fraction.to_float`, for a float that would be infinite, which a coordinate between two Ints can't
+be. The guards are on the stack, in five recursions that only go down the tree.
+
+## What's only tested
+- That a fraction is in lowest terms, that `to_float()` gives the nearest float, and how points and
+  fractions are printed.
+- Keys that aren't Ints.
+- How long a move and `apply` take, and how long an edit or a query takes by the clock.
+  test/large.stet runs a hull with 200,000 corners. test/scaling.stet compares the times of edits,
+  moves and queries on 256 and 131,072 points, where few of them are corners.
+
+The tests also compare the corners, changes and queries with a slow model on generated edits, including
+the ends of Int's range, and the queries on every subset of a 3 by 3 grid.
