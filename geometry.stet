@@ -104,21 +104,30 @@ fn big_meet_by(u: Arrow, v: Arrow, mark: Point) -> Bool {
   to_mark = Arrow { from: u.from, to: mark }
   part = big_cross(to_v, v)
   whole = big_cross(u, v)
-  by_x = times_cross(u.big_width(), part).compare(times_cross(to_mark.big_width(), whole))
-  by_y = times_cross(u.big_height(), part).compare(times_cross(to_mark.big_height(), whole))
+  by_x = times(u.big_width(), part).compare(times(to_mark.big_width(), whole))
+  by_y = times(u.big_height(), part).compare(times(to_mark.big_height(), whole))
   prove by_x == sign_of((u.to.x - u.from.x) * cross(to_v, v) - (mark.x - u.from.x) * cross(u, v))
   prove by_y == sign_of((u.to.y - u.from.y) * cross(to_v, v) - (mark.y - u.from.y) * cross(u, v))
   by_x < 0 or (by_x == 0 and by_y <= 0)
 }
 
-// `big` has no claims on its steps, so this one bounds them by the sizes of the numbers.
-fn times_cross(length: Integer, area: Integer) -> Integer {
-  proved require word_count(length) <= 2 and word_count(area) <= 5
-  claim cost.steps() <= 400
-  claim word_count(result) <= 7
-  claim result.value() == length.value() * area.value()
+// `big` has no claims on its steps, so these two bound them for the sizes that arise here.
+fn times(length: Integer, n: Integer) -> Integer {
+  proved require word_count(length) <= 2 and word_count(n) <= 5
+  claim cost.steps() <= 150
+  claim word_count(result) <= word_count(n) + 2
+  claim result.value() == length.value() * n.value()
 
-  length.mul(area)
+  length.mul(n)
+}
+
+fn minus(a: Integer, b: Integer) -> Integer {
+  proved require word_count(a) <= 4 and word_count(b) <= 4
+  claim cost.steps() <= 100
+  claim word_count(result) <= 5
+  claim result.value() == a.value() - b.value()
+
+  a.sub(b)
 }
 
 spec fn word_count(n: Integer) -> Int { n.magnitude.limbs.size }
@@ -177,10 +186,10 @@ fn product(a: Int, b: i128) -> Wide {
 // The same as `cross`, for code to use.
 pub fn big_cross(u: Arrow, v: Arrow) -> Integer {
   claim word_count(result) <= 5
-  claim cost.steps() <= 500
+  claim cost.steps() <= 900
   claim result.value() == cross(u, v)
 
-  u.big_width().mul(v.big_height()).sub(u.big_height().mul(v.big_width()))
+  minus(times(u.big_width(), v.big_height()), times(u.big_height(), v.big_width()))
 }
 
 fn Arrow.big_width(self) -> Integer {

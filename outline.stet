@@ -397,7 +397,12 @@ fn push_corners(tree: Tree, chain: Chain, start: Point, end: Point, edit found: 
     push_corners(branch.first(chain), chain, start, bridge.from, edit found)
     prove if is_fresh { are_distinct(found) and not found.has(bridge.to) }
     found.push(bridge.to)
-    prove if is_fresh { are_distinct(found) }
+    prove if is_fresh {
+      are_distinct(found) and every point in found {
+        not is_passed(branch.second(chain), chain, bridge.to, end, point)
+      }
+    }
+
     push_corners(branch.second(chain), chain, bridge.to, end, edit found)
   }
 }
