@@ -106,8 +106,6 @@ fn big_meet_by(u: Arrow, v: Arrow, mark: Point) -> Bool {
   whole = big_cross(u, v)
   by_x = times(u.big_width(), part).compare(times(to_mark.big_width(), whole))
   by_y = times(u.big_height(), part).compare(times(to_mark.big_height(), whole))
-  prove by_x == sign_of((u.to.x - u.from.x) * cross(to_v, v) - (mark.x - u.from.x) * cross(u, v))
-  prove by_y == sign_of((u.to.y - u.from.y) * cross(to_v, v) - (mark.y - u.from.y) * cross(u, v))
   by_x < 0 or (by_x == 0 and by_y <= 0)
 }
 

@@ -161,6 +161,7 @@ fn chain_leaving(diagonal: Arrow, corner: Point) -> Chain {
 
 pub fn locate(tree: Tree, point: Point) -> Location {
   proved require tree.is_sound() and tree.is_balanced()
+  claim cost.steps() <= 3000 * (tree.height() + 1)
   claim (result != :outside) == tree.covers(point)
   claim (result == :inside) == tree.surrounds(point)
 
@@ -256,6 +257,7 @@ pub fn chain_along(heading: Arrow) -> Chain {
 // The chain's first edge that gets as far along as the point. It's none if the chain ends before.
 fn edge_reaching(tree: Tree, chain: Chain, point: Point) -> Arrow? {
   proved require tree.is_sound() and tree.is_balanced()
+  claim cost.steps() <= 100 * (tree.height() + 1)
   claim if result is some(edge) {
     tree.has_edge_on(chain, edge)
       and not chain.precedes(edge.to, point)
@@ -273,6 +275,7 @@ fn edge_reaching(tree: Tree, chain: Chain, point: Point) -> Arrow? {
 // Where the chain's first matching edge starts, or where the chain ends if none matches.
 fn first_corner(tree: Tree, chain: Chain, matches: fn(Arrow) -> Bool) -> Point {
   proved require tree.is_sound() and tree.is_balanced()
+  claim cost.steps() <= 1500 * (tree.height() + 1)
   claim tree.has(result) and tree.has_corner(chain, result)
   claim tree.has_none_before(chain, result) or says(matches, tree.edge_before(chain, result), false)
   claim tree.has_none_after(chain, result) or says(matches, tree.edge_after(chain, result), true)

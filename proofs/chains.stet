@@ -29,7 +29,6 @@ pub proof fn end_is_corner(tree: Tree, chain: Chain, edge: Arrow, end: Point) {
     bridge = branch.bridge(chain)
     if chain.precedes(bridge.from, end) and chain.precedes(end, bridge.to) {
       above_chord(chain, edge, bridge.from, end, bridge.to)
-      prove leftness(edge, end) == 0
     }
 
     if branch.left.has(end) { end_is_corner(branch.left, chain, edge, end) }
