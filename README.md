@@ -83,13 +83,10 @@ the claims of std and `big`.
   the edge or corner where the line first meets the hull, and the one where it last does.
 - `farthest` and `crossing` fail just when the direction has no length.
 
-**Panics and time**
+**Panics and balance**
 - The edits, those four queries, `corners`, `apply` and `followed_by` always end. They don't panic or
   overflow, unless memory or the stack runs out.
-- The tree stays balanced, with no path longer than 2 log₂ n + 1. Those queries' steps are bounded in
-  proportion to its height, and `corners()` takes that many for each corner. A removal, or an insert
-  under a new key, takes the square of the height, plus the height for each corner that comes or
-  goes. These bounds have loose constants, and suppose that a Map's call costs the size of its key.
+- The tree stays balanced, with no path longer than 2 log₂ n + 1.
 - A move adds its new position before it gives up the old one.
 
 ## What's checked at run time
@@ -105,9 +102,9 @@ be. The guards are on the stack, in five recursions that only go down the tree.
 - That a fraction is in lowest terms, that `to_float()` gives the nearest float, and how points and
   fractions are printed.
 - Keys that aren't Ints.
-- How long a move and `apply` take, and how long an edit or a query takes by the clock.
-  test/large.stet runs a hull with 200,000 corners. test/scaling.stet compares the times of edits,
-  moves and queries on 256 and 131,072 points, where few of them are corners.
+- How long the edits, the queries and `apply` take. test/large.stet runs a hull with 200,000 corners.
+  test/scaling.stet compares the times of edits, moves and queries on 256 and 131,072 points, where
+  few of them are corners.
 
 The tests also compare the corners, changes and queries with a slow model on generated edits, including
 the ends of Int's range, and the queries on every subset of a 3 by 3 grid.

@@ -106,6 +106,3 @@ pub spec fn Change.leads(self, before: [Point], after: [Point]) -> Bool {
 spec fn are_apart(a: [Point], b: [Point]) -> Bool {
   are_distinct(a) and are_distinct(b) and every point in a { not b.has(point) }
 }
-
-// How many corners came or went.
-pub spec fn Change.size(self) -> Int { @exposed.size + @hidden.size }

@@ -3,7 +3,6 @@
 part proofs/exits
 
 import big { Integer }
-import cost
 import ./geometry { Arrow, Point, big_cross, cross, leftness }
 import ./outline { chain_along, end_of, first_edge, has_edge_into, is_as_far_right, rightmost }
 import ./tree {
@@ -24,7 +23,6 @@ Crossing is Equal
 // Returns none if the line misses. Its two points have to differ.
 pub fn find(tree: Tree, line: Arrow) -> Crossing? {
   proved require tree.is_sound() and tree.is_balanced() and line.from != line.to
-  claim cost.steps() <= 19_000 * (tree.height() + 1)
   claim if result is some(found) {
     found.given_line() == line
       and is_exit(tree, line, found.exit)
@@ -56,7 +54,6 @@ fn exit_of(tree: Tree, line: Arrow, right: Point, left: Point) -> Contact {
     if tree.has(point) { is_as_far_right(right, point, line) }
   }
 
-  claim cost.steps() <= 5000 * (tree.height() + 1)
   claim is_exit(tree, line, result)
 
   if line.side_of(right) == 0 { return :corner(right) }

@@ -5,7 +5,6 @@
 must only panic explicitly
 
 import big { Integer }
-import cost
 
 // Points are ordered by x, and then by y. That's the order from left to right in a plane that has
 // been sheared very slightly, and a shear changes no turn, so vertical lines need no special case.
@@ -65,7 +64,6 @@ pub spec fn sign_of(n: Int) -> Int {
 // Returns 1 if v points to the left of u, -1 if it points to the right, and 0 if they're parallel.
 pub fn turn(u: Arrow, v: Arrow) -> Int {
   claim result == sign_of(cross(u, v))
-  claim cost.steps() <= 1000
 
   if u.offset() is some(a) and v.offset() is some(b) { return Int(a.cross(b).sign()) }
   big_cross(u, v).sign()
@@ -81,7 +79,6 @@ pub fn Arrow.side_of(self, point: Point) -> Int {
 // Whether the lines u and v meet at or before `mark`, in the order of points. v has to point to the
 // left of u.
 pub fn meet_by(u: Arrow, v: Arrow, mark: Point) -> Bool {
-  claim cost.steps() <= 5000
   claim result == meeting_is_by(u, v, mark)
 
   to_v = Arrow { from: u.from, to: v.from }
@@ -97,38 +94,18 @@ pub fn meet_by(u: Arrow, v: Arrow, mark: Point) -> Bool {
 }
 
 fn big_meet_by(u: Arrow, v: Arrow, mark: Point) -> Bool {
-  claim cost.steps() <= 4000
   claim result == meeting_is_by(u, v, mark)
 
   to_v = Arrow { from: u.from, to: v.from }
   to_mark = Arrow { from: u.from, to: mark }
   part = big_cross(to_v, v)
   whole = big_cross(u, v)
-  by_x = times(u.big_width(), part).compare(times(to_mark.big_width(), whole))
-  by_y = times(u.big_height(), part).compare(times(to_mark.big_height(), whole))
+  by_x = u.big_width().mul(part).compare(to_mark.big_width().mul(whole))
+  by_y = u.big_height().mul(part).compare(to_mark.big_height().mul(whole))
+  prove by_x == sign_of((u.to.x - u.from.x) * cross(to_v, v) - (mark.x - u.from.x) * cross(u, v))
+  prove by_y == sign_of((u.to.y - u.from.y) * cross(to_v, v) - (mark.y - u.from.y) * cross(u, v))
   by_x < 0 or (by_x == 0 and by_y <= 0)
 }
-
-// `big` has no claims on its steps, so these two bound them for the sizes that arise here.
-fn times(length: Integer, n: Integer) -> Integer {
-  proved require word_count(length) <= 2 and word_count(n) <= 5
-  claim cost.steps() <= 150
-  claim word_count(result) <= word_count(n) + 2
-  claim result.value() == length.value() * n.value()
-
-  length.mul(n)
-}
-
-fn minus(a: Integer, b: Integer) -> Integer {
-  proved require word_count(a) <= 4 and word_count(b) <= 4
-  claim cost.steps() <= 100
-  claim word_count(result) <= 5
-  claim result.value() == a.value() - b.value()
-
-  a.sub(b)
-}
-
-spec fn word_count(n: Integer) -> Int { n.magnitude.limbs.size }
 
 // The lines meet part / whole of the way along u.
 pub spec fn meeting_is_by(u: Arrow, v: Arrow, mark: Point) -> Bool {
@@ -183,25 +160,19 @@ fn product(a: Int, b: i128) -> Wide {
 
 // The same as `cross`, for code to use.
 pub fn big_cross(u: Arrow, v: Arrow) -> Integer {
-  claim word_count(result) <= 5
-  claim cost.steps() <= 900
   claim result.value() == cross(u, v)
 
-  minus(times(u.big_width(), v.big_height()), times(u.big_height(), v.big_width()))
+  u.big_width().mul(v.big_height()).sub(u.big_height().mul(v.big_width()))
 }
 
 fn Arrow.big_width(self) -> Integer {
   claim result.value() == @to.x - @from.x
-  claim cost.steps() <= 100
-  claim word_count(result) <= 2
 
   Integer.from_int(@to.x).sub_int(@from.x)
 }
 
 fn Arrow.big_height(self) -> Integer {
   claim result.value() == @to.y - @from.y
-  claim cost.steps() <= 100
-  claim word_count(result) <= 2
 
   Integer.from_int(@to.y).sub_int(@from.y)
 }

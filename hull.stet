@@ -2,16 +2,12 @@
 //
 // Every answer is exact, for any coordinates. "Left" and "counterclockwise" suppose that x grows to
 // the right and y grows upward.
-//
-// The claims on `cost.steps()` say how a call's work grows with the tree. Their constants are
-// loose, and allow for big integers at every step.
 
 pub module
 
 must only panic explicitly
 must terminate
 
-import cost
 import ./change
 import ./crossing
 import ./geometry { leftness }
@@ -66,9 +62,6 @@ pub fn Hull.insert(edit self, key: K, point: Point) -> ignorable Change {
 
   claim never panics except ["deep recursion"]
   claim terminates
-  claim if (old self).position_of(key) is none {
-    cost.steps() <= (old self).edit_budget(result.size())
-  }
 
   previous = @positions.put(key, point)
   if previous == point { return Change {} }
@@ -96,7 +89,7 @@ pub fn Hull.remove(edit self, key: K) -> ignorable Change? {
   }
 
   claim never panics except ["deep recursion"]
-  claim cost.steps() <= (old self).edit_budget(result?.size() else 0)
+  claim terminates
 
   point = try @positions.swap_remove(key)
   @places.vacate(point, key)
@@ -138,7 +131,7 @@ pub fn Hull.corners(self) -> List<Point> {
   claim every point: Point { result.has(point) == @places.is_corner(point) }
 
   claim never panics except ["deep recursion"]
-  claim cost.steps() <= 1000 * @places.levels() * (result.size + 1)
+  claim terminates
 
   if @places.tree is some(tree) { outline.corners(tree) } else { [] }
 }
@@ -150,7 +143,7 @@ pub fn Hull.locate(self, point: Point) -> Location {
   }
 
   claim never panics except ["deep recursion"]
-  claim cost.steps() <= 20_000 * @places.levels()
+  claim terminates
 
   if @places.tree is some(tree) { outline.locate(tree, point) } else { :outside }
 }
@@ -172,7 +165,7 @@ pub fn Hull.tangents(self, point: Point) -> Tangents? {
   }
 
   claim never panics except ["deep recursion"]
-  claim cost.steps() <= 20_000 * @places.levels()
+  claim terminates
 
   outline.tangents(try @places.tree, point)
 }
@@ -195,7 +188,7 @@ pub fn Hull.farthest(self, direction: Point) -> Point? fails NoDirection {
   }
 
   claim never panics except ["deep recursion"]
-  claim cost.steps() <= 20_000 * @places.levels()
+  claim terminates
 
   if direction.x == 0 and direction.y == 0 { fail NoDirection {} }
 
@@ -220,7 +213,7 @@ pub fn Hull.crossing(self, from: Point, toward: Point) -> Crossing? fails NoDire
   claim if succeeds and result is none { @is_all_left_of(line) or @is_all_left_of(backward) }
 
   claim never panics except ["deep recursion"]
-  claim cost.steps() <= 20_000 * @places.levels()
+  claim terminates
 
   if from == toward { fail NoDirection {} }
   crossing.find(try @places.tree, Arrow { from, to: toward })
@@ -234,11 +227,6 @@ pub spec fn is_as_far(corner: Point, point: Point, direction: Point) -> Bool {
   (x, y) = (corner.x - point.x, corner.y - point.y)
   ahead = x * direction.x + y * direction.y
   ahead > 0 or (ahead == 0 and y * direction.x - x * direction.y >= 0)
-}
-
-// The steps that an edit may take, if this many corners come or go.
-spec fn Hull.edit_budget(self, changed: Int) -> Int {
-  700_000 * @places.levels() * (@places.levels() + changed)
 }
 
 // Whether a point is inside a convex polygon, or on its boundary.

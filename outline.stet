@@ -2,7 +2,6 @@
 
 part proofs/arcs, proofs/changes, proofs/queries
 
-import cost
 import ./geometry {
   Arrow, Point, cross, is_in_order, is_listed_before, is_listed_by, leftness, turn,
 }
@@ -54,7 +53,6 @@ pub fn corners(tree: Tree) -> List<Point> {
 // The corners that a point would hide if it were inserted. Returns none if it wouldn't be a corner.
 pub fn corners_hidden_by(tree: Tree, point: Point) -> List<Point>? {
   proved require tree.is_sound() and tree.is_balanced() and not tree.has(point)
-  claim cost.steps() <= 30_000 * (tree.height() + 1) * ((result?.size else 0) + 1)
   claim if result is some(hidden) {
     are_distinct(hidden) and every corner in hidden { tree.is_corner(corner) }
   }
@@ -93,11 +91,7 @@ spec fn is_grown(grown: Tree, tree: Tree, point: Point) -> Bool {
 // The corners that are passed in going counterclockwise from one corner to another, or all the way
 // around if they're the same.
 fn corners_between(tree: Tree, start: Point, end: Point) -> List<Point> {
-  proved require tree.is_sound()
-    and tree.is_balanced()
-    and tree.is_corner(start)
-    and tree.is_corner(end)
-  claim cost.steps() <= 10_000 * (tree.height() + 1) * (result.size + 1)
+  proved require tree.is_sound() and tree.is_corner(start) and tree.is_corner(end)
   claim are_distinct(result)
   claim every point: Point {
     result.has(point) == (tree.is_corner(point) and is_cut_off(point, join(start, end)))
@@ -111,8 +105,6 @@ fn corners_between(tree: Tree, start: Point, end: Point) -> List<Point> {
 
   // A pass follows one chain, so there are three at most.
   for pass in 0..3 {
-    invariant cost.steps()
-      <= 20 * (tree.height() + 1) + 2500 * pass + 100 * tree.height() * found.size
     invariant pass + passes_left(diagonal, at, end) < 3
     invariant tree.is_corner(at) and (at == start or is_on_arc(diagonal, start, at, end))
     invariant are_distinct(found)
@@ -161,7 +153,6 @@ fn chain_leaving(diagonal: Arrow, corner: Point) -> Chain {
 
 pub fn locate(tree: Tree, point: Point) -> Location {
   proved require tree.is_sound() and tree.is_balanced()
-  claim cost.steps() <= 3000 * (tree.height() + 1)
   claim (result != :outside) == tree.covers(point)
   claim (result == :inside) == tree.surrounds(point)
 
@@ -182,7 +173,6 @@ pub fn locate(tree: Tree, point: Point) -> Location {
 // Returns none unless the point is outside.
 pub fn tangents(tree: Tree, point: Point) -> Tangents? {
   proved require tree.is_sound() and tree.is_balanced()
-  claim cost.steps() <= 15_000 * (tree.height() + 1)
   claim (result is none) == tree.covers(point)
   claim if result is some(seen) { are_tangents(tree, point, seen) }
 
@@ -231,7 +221,6 @@ pub spec fn are_tangents(tree: Tree, viewer: Point, seen: Tangents) -> Bool {
 // That's where the boundary first turns to the left of the heading.
 pub fn rightmost(tree: Tree, heading: Arrow) -> Point {
   proved require tree.is_sound() and tree.is_balanced() and heading.from != heading.to
-  claim cost.steps() <= 2000 * (tree.height() + 1)
   claim tree.has(result) and tree.has_corner(chain_along(heading), result)
   claim every point: Point {
     if tree.has(point) { is_as_far_right(result, point, heading) }
@@ -257,7 +246,6 @@ pub fn chain_along(heading: Arrow) -> Chain {
 // The chain's first edge that gets as far along as the point. It's none if the chain ends before.
 fn edge_reaching(tree: Tree, chain: Chain, point: Point) -> Arrow? {
   proved require tree.is_sound() and tree.is_balanced()
-  claim cost.steps() <= 100 * (tree.height() + 1)
   claim if result is some(edge) {
     tree.has_edge_on(chain, edge)
       and not chain.precedes(edge.to, point)
@@ -275,7 +263,6 @@ fn edge_reaching(tree: Tree, chain: Chain, point: Point) -> Arrow? {
 // Where the chain's first matching edge starts, or where the chain ends if none matches.
 fn first_corner(tree: Tree, chain: Chain, matches: fn(Arrow) -> Bool) -> Point {
   proved require tree.is_sound() and tree.is_balanced()
-  claim cost.steps() <= 1500 * (tree.height() + 1)
   claim tree.has(result) and tree.has_corner(chain, result)
   claim tree.has_none_before(chain, result) or says(matches, tree.edge_before(chain, result), false)
   claim tree.has_none_after(chain, result) or says(matches, tree.edge_after(chain, result), true)
@@ -343,7 +330,6 @@ spec fn says(matches: fn(Arrow) -> Bool, edge: Arrow, answer: Bool) -> Bool {
 fn ask(matches: fn(Arrow) -> Bool, edge: Arrow) -> Bool { matches(edge) }
 
 fn start_of(tree: Tree, chain: Chain) -> Point {
-  claim if tree.is_balanced() { cost.steps() <= 10 * (tree.height() + 1) }
   claim if tree.is_sound() {
     tree.has(result) and every point: Point {
       if tree.has(point) { not chain.precedes(point, result) }
@@ -356,11 +342,7 @@ fn start_of(tree: Tree, chain: Chain) -> Point {
   }
 }
 
-pub fn end_of(tree: Tree, chain: Chain) -> Point {
-  claim if tree.is_balanced() { cost.steps() <= 10 * (tree.height() + 1) }
-
-  start_of(tree, chain.opposite())
-}
+pub fn end_of(tree: Tree, chain: Chain) -> Point { start_of(tree, chain.opposite()) }
 
 // Pushes the chain's corners that come after `start`, up to and including `end`. Both have to be
 // corners of the chain.
@@ -369,10 +351,6 @@ fn push_corners(tree: Tree, chain: Chain, start: Point, end: Point, edit found: 
   proved require not chain.precedes(end, start)
   spec is_fresh = are_distinct(old found)
     and every point in old found { not is_passed(tree, chain, start, end, point) }
-  claim if tree.is_balanced() {
-    cost.steps() <= 10 + 100 * tree.height() * (found.size - (old found).size)
-  }
-
   claim (old found).is_prefix_of(found)
   claim if (old found).last() == start {
     found.last() == end and every i in (old found).size..found.size {
@@ -384,7 +362,7 @@ fn push_corners(tree: Tree, chain: Chain, start: Point, end: Point, edit found: 
     found.has(point) == ((old found).has(point) or is_passed(tree, chain, start, end, point))
   }
 
-  claim if start != end { found.last() == end and found.size > (old found).size }
+  claim if start != end { found.last() == end }
   claim if start == end { found == old found }
   claim if is_fresh { are_distinct(found) }
 

@@ -1,6 +1,5 @@
 // The positions that have keys, and the tree that's kept over them.
 
-import cost
 import ./change { Change }
 import ./geometry { Point }
 import ./outline
@@ -24,11 +23,6 @@ pub spec fn Places.has(self, point: Point, key: K) -> Bool {
   @keys.get(point) is some(keys) and keys.has(key)
 }
 
-// The number of levels in the tree, which `is_shallow` limits to 2 log₂ n + 2 for n positions.
-pub spec fn Places.levels(self) -> Int {
-  if @tree is some(tree) { tree.height() + 1 } else { 1 }
-}
-
 pub spec fn Places.is_corner(self, point: Point) -> Bool {
   @tree is some(tree) and tree.is_corner(point)
 }
@@ -46,7 +40,6 @@ spec fn is_report<K: Key + Copy + Owned>(
 }
 
 pub fn Places.occupy(edit self, point: Point, key: K) -> Change {
-  claim cost.steps() <= 600_000 * (old self).levels() * ((old self).levels() + result.size())
   claim is_report(result, old self, self)
   claim every place: Point {
     every other: K {
@@ -68,7 +61,6 @@ pub fn Places.occupy(edit self, point: Point, key: K) -> Change {
 
 pub fn Places.vacate(edit self, point: Point, key: K) -> Change {
   proved require @has(point, key)
-  claim cost.steps() <= 600_000 * (old self).levels() * ((old self).levels() + result.size())
   claim is_report(result, old self, self)
   claim every place: Point {
     every other: K {

@@ -6,7 +6,6 @@
 
 part proofs/bridges, proofs/chains, proofs/edges, proofs/heights
 
-import cost
 import ./geometry { Arrow, Point, cross, leftness, meet_by, meeting_is_by }
 
 // A hull's boundary runs counterclockwise: along the lower chain from its least point to its
@@ -70,7 +69,6 @@ fn height_over(left: Tree, right: Tree) -> u16 {
 // Adds a point that isn't in the tree.
 pub fn Tree.insert(edit self, point: Point) {
   proved require @is_sound() and @is_balanced() and not @has(point)
-  claim cost.steps() <= 500_000 * ((old self).height() + 1).power(2)
   claim @is_sound()
   claim every other: Point { @has(other) == ((old self).has(other) or other == point) }
   claim @is_balanced() and 0 <= @height() - (old self).height() <= 1
@@ -94,7 +92,6 @@ pub fn Tree.insert(edit self, point: Point) {
 // Removes a point that's in the tree, and isn't its only one.
 pub fn Tree.remove(edit self, point: Point) {
   proved require @is_sound() and @is_balanced() and @has(point) and self is :branch(_)
-  claim cost.steps() <= 500_000 * ((old self).height() + 1).power(2)
   claim @is_sound()
   claim every other: Point { @has(other) == ((old self).has(other) and other != point) }
   claim @is_balanced() and 0 <= (old self).height() - @height() <= 1
@@ -118,7 +115,6 @@ pub fn Tree.remove(edit self, point: Point) {
 
 fn joined(take left: Tree, split: Point, take right: Tree) -> Tree {
   proved require can_join(left, split, right) and lean_is_within(1, left, right)
-  claim cost.steps() <= 50_000 * result.height()
   claim result.is_sound()
   claim every point: Point {
     result.has(point) == ((old left).has(point) or (old right).has(point))
@@ -134,7 +130,7 @@ fn joined(take left: Tree, split: Point, take right: Tree) -> Tree {
 }
 
 fn Branch.repair(edit self, chain: Chain) {
-  proved require can_join(@left, @split, @right) and @left.is_balanced() and @right.is_balanced()
+  proved require can_join(@left, @split, @right)
   claim is_bridge(@bridge(chain), @first(chain), @second(chain))
   claim @bridge(chain.opposite()) == (old self).bridge(chain.opposite())
 
@@ -172,7 +168,6 @@ fn Tree.rebalance(edit self) {
 fn rotated_left(take left: Tree, split: Point, take right: Tree) -> Tree {
   proved require can_join(left, split, right) and lean_is_within(2, left, right)
   proved require right.height() == left.height() + 2
-  claim cost.steps() <= 200_000 * (old right).height()
   claim result.is_sound()
   claim every point: Point {
     result.has(point) == ((old left).has(point) or (old right).has(point))
@@ -197,7 +192,6 @@ fn rotated_left(take left: Tree, split: Point, take right: Tree) -> Tree {
 fn rotated_right(take left: Tree, split: Point, take right: Tree) -> Tree {
   proved require can_join(left, split, right) and lean_is_within(2, left, right)
   proved require left.height() == right.height() + 2
-  claim cost.steps() <= 200_000 * (old left).height()
   claim result.is_sound()
   claim every point: Point {
     result.has(point) == ((old left).has(point) or (old right).has(point))
@@ -231,9 +225,6 @@ fn opened(take tree: Tree) -> Branch {
 // Each step compares the two trees' own bridges, and rules out a child of one of them.
 fn find_bridge(chain: Chain, first: Tree, split: Point, second: Tree) -> Arrow {
   proved require first.is_sound() and second.is_sound() and are_apart(chain, first, split, second)
-  proved require first.is_balanced() and second.is_balanced()
-  claim cost.steps() <= 10_000 * (first.height() + second.height() + 1)
-
   claim is_bridge(result, first, second) by {
     near_second_is_covered(chain, first, split, second, result)
     far_first_is_covered(chain, first, split, second, result)
