@@ -102,8 +102,6 @@ fn big_meet_by(u: Arrow, v: Arrow, mark: Point) -> Bool {
   whole = big_cross(u, v)
   by_x = u.big_width().mul(part).compare(to_mark.big_width().mul(whole))
   by_y = u.big_height().mul(part).compare(to_mark.big_height().mul(whole))
-  prove by_x == sign_of((u.to.x - u.from.x) * cross(to_v, v) - (mark.x - u.from.x) * cross(u, v))
-  prove by_y == sign_of((u.to.y - u.from.y) * cross(to_v, v) - (mark.y - u.from.y) * cross(u, v))
   by_x < 0 or (by_x == 0 and by_y <= 0)
 }
 

@@ -36,7 +36,7 @@ pub fn corners(tree: Tree) -> List<Point> {
   greatest = end_of(tree, :lower)
   var found: List<Point> = [least]
   proof extreme_is_corner(tree, least)
-  proof extreme_is_corner(tree, greatest)
+  proof extreme_is_corner(tree, greatest)  // Both chains have both ends.
   proof corners_are_points(tree)
   if least == greatest { return found }
 
@@ -189,6 +189,8 @@ pub fn tangents(tree: Tree, point: Point) -> Tangents? {
   }
 
   prove is_beyond(tree, arriving, point) and not tree.has_none_before(arriving, point)
+
+  // The same holds where it leaves.
   prove is_beyond(tree, leaving, point) and not tree.has_none_after(leaving, point)
 
   // The edges that would survive are those that have the point on their left.
@@ -256,7 +258,6 @@ fn edge_reaching(tree: Tree, chain: Chain, point: Point) -> Arrow? {
 
   found = first_edge(tree, chain, edge => not chain.precedes(edge.to, point))
   proof has_edge_into(tree, chain, found?.from else end_of(tree, chain))
-  proof if tree is :branch(branch) { chain_is_spliced(chain, branch) }
   found
 }
 
@@ -287,13 +288,14 @@ pub fn first_edge(tree: Tree, chain: Chain, matches: fn(Arrow) -> Bool) -> Arrow
   spec least = start_of(tree, chain)
   spec greatest = end_of(tree, chain)
   proof extreme_is_corner(tree, least)
-  proof extreme_is_corner(tree, greatest)
+  proof extreme_is_corner(tree, greatest)  // Both chains have both ends.
   var node: read Tree = tree, passed: Point? = none, found: Arrow? = none
   for level in 0..tree.height() {
     invariant node.is_balanced() and level + node.height() <= tree.height()
     invariant holds_stretch(node, tree, chain, passed else least, found?.from else greatest)
-    invariant tree.has_corner(chain, found?.from else greatest)
     invariant if passed is some(start) { says(matches, tree.edge_before(chain, start), false) }
+
+    // The stretch that's left ends where the earliest match so far starts.
     invariant if found is some(edge) {
       tree.has_edge_on(chain, edge)
         and says(matches, edge, true)

@@ -62,7 +62,7 @@ fn height_over(left: Tree, right: Tree) -> u16 {
   proved require left.is_sound() and right.is_sound() and lean_is_within(1, left, right)
 
   proof height_is_small(left)
-  proof height_is_small(right)
+  proof height_is_small(right)  // Either may be the taller.
   u16(max(left.height(), right.height()) + 1)
 }
 

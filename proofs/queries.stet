@@ -68,9 +68,7 @@ pub proof fn corners_are_points(tree: Tree) {
   claim every point: Point {
     if tree.is_corner(point) { tree.has(point) }
   } by {
-    // A corner may be on either chain.
-    if tree.has_corner(:lower, point) { corner_is_point(tree, :lower, point) }
-    if tree.has_corner(:upper, point) { corner_is_point(tree, :upper, point) }
+    corner_is_point(tree, if tree.has_corner(:lower, point) { :lower } else { :upper }, point)
   }
 }
 
@@ -179,6 +177,7 @@ proof fn left_tangent_is_here(tree: Tree, chain: Chain, viewer: Point, corner: P
     has_edge_into(tree, chain, corner)
     has_edge_out_of(tree, chain, corner)
     if tree.has(point) and chain.precedes(corner, point) {
+      // The next edge doesn't survive, and the viewer can only be in line with it past its end.
       prove leftness(after, viewer) < 0
         or (leftness(after, viewer) == 0 and chain.precedes(after.to, viewer))
       in_order(chain, join(corner, viewer), after, join(corner, point))
