@@ -1,0 +1,26 @@
+#!/bin/sh
+# Releases programs that import the package, each in a new project, as its users would. Their
+# releases check the generic code again, and don't get this folder's proofs/found/, so they can fail
+# where the package's own passes.
+set -eu
+
+package=$PWD
+work=$(mktemp -d)
+trap 'rm -rf "$work"' EXIT
+
+# Releases the program on standard input in the project $1, and checks that it prints $2.
+release() (
+  cat > "$work/main.stet"
+  stet new "$work/$1" tool empty > /dev/null
+  cd "$work/$1"
+  mv ../main.stet src/main.stet
+  stet add "$package" local/hull
+  stet release --fresh  # A user doesn't have this machine's cache of proofs.
+  out/main > printed
+  printf '%s\n' "$2" | diff - printed
+)
+
+sed -n '/^```stet$/,/^```$/p' README.md | grep -v '^```' | release readme \
+'[(0, 0), (6, 0), (3, 9)]
+[(3, 2)] replaces [(3, 9)]
+["Skua"]'
