@@ -18,9 +18,22 @@ release() (
   stet release --fresh  # A user doesn't have this machine's cache of proofs.
   out/main > printed
   printf '%s\n' "$2" | diff - printed
+
+  # A proof that only passes after a long search here may not pass in another user's program.
+  if [ -e proofs/found ]; then
+    echo "these proofs need a step:" proofs/found/* >&2
+    exit 1
+  fi
 )
 
 sed -n '/^```stet$/,/^```$/p' README.md | grep -v '^```' | release readme \
 '[(0, 0), (6, 0), (3, 9)]
 [(3, 2)] replaces [(3, 9)]
 ["Skua"]'
+
+answers='[(0, 0), (4, 2)] (4, 2) (0, 0) (6/7, 3/7) 0.86 true true true true 1 boundary'
+sed 's|^import hull|import local/hull|' test/importer/main.stet | release every-call \
+"$answers
+$answers
+$answers
+$answers"
