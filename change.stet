@@ -84,8 +84,16 @@ fn counterclockwise(take corners: List<Point>) -> List<Point> {
 
   proof if are_distinct(old corners) {
     prove is_rising(corners)
-    prove is_rising(lower)
-    prove is_rising(upper)
+
+    // The lemma spares importers a long search.
+    prove is_rising(lower) by {
+      filter_is_rising(corners, corner => diagonal.side_of(corner) <= 0)
+    }
+
+    prove is_rising(upper) by {
+      filter_is_rising(corners, corner => diagonal.side_of(corner) > 0)
+    }
+
     halves_are_in_order(diagonal, lower, upper)
   }
 

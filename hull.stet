@@ -162,6 +162,8 @@ pub fn Hull.tangents(self, point: Point) -> Tangents? {
       allows(position, Arrow { from: seen.left, to: point })
         and allows(position, Arrow { from: point, to: seen.right })
     }
+  } by {
+    position_is_in_tree(self, key)  // This spares importers a long search for each type of key.
   }
 
   claim never panics except ["deep recursion"]
@@ -261,4 +263,10 @@ pub spec fn leaves_at(contact: Contact, line: Arrow, ring: [Point]) -> Bool {
 proof fn rightmost_is_farthest(corner: Point, point: Point, direction: Point) {
   spec heading = Arrow { from: Point { x: direction.y, y: 0 }, to: Point { x: 0, y: direction.x } }
   claim if outline.is_as_far_right(corner, point, heading) { is_as_far(corner, point, direction) }
+}
+
+proof fn position_is_in_tree<K: Key + Copy + Owned>(hull: Hull<K>, key: K) {
+  claim if hull.position_of(key) is some(position) {
+    hull.places.has(position, key) and hull.places.tree is some(tree) and tree.has(position)
+  }
 }

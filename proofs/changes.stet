@@ -143,7 +143,22 @@ proof fn edge_is_out_of_sight(edge: Arrow, left: Point, viewer: Point, right: Po
   }
 
   crosses_are_related(edge, to_viewer, to_left, to_right)
-  prove cross(edge, to_viewer) * cross(to_left, to_right) > 0
+
+  // Without this lemma the search is long, and fails in a program that imports the package.
+  mean_is_positive(
+    cross(edge, to_viewer),
+    cross(to_left, to_right),
+    cross(edge, to_left),
+    cross(to_viewer, to_right),
+    cross(edge, to_right),
+    cross(to_left, to_viewer),
+  )
+}
+
+proof fn mean_is_positive(mean: Int, scale: Int, a: Int, a_weight: Int, b: Int, b_weight: Int) {
+  require mean * scale == a * a_weight + b * b_weight
+  require scale > 0, a_weight > 0, b_weight > 0, a >= 0, b >= 0, a > 0 or b > 0
+  claim mean > 0
 }
 
 proof fn parallels_turn_alike(u: Arrow, w: Arrow, v: Arrow) {

@@ -26,6 +26,11 @@ spec fn is_rising(points: [Point]) -> Bool {
   }
 }
 
+proof fn filter_is_rising(points: [Point], keep: fn(Point) -> Bool) {
+  require is_rising(points)
+  claim is_rising(points.filter(keep))
+}
+
 proof fn halves_are_in_order(diagonal: Arrow, lower: [Point], upper: [Point]) {
   require is_rising(lower), is_rising(upper), lower.has(diagonal.from), lower.has(diagonal.to)
   require every corner in lower {
