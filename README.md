@@ -94,14 +94,17 @@ A crossing's coordinates are proved to be exactly its corner, or exactly on both
 line, with positive denominators. But `big` doesn't prove its gcd, so that it divides both parts of
 a fraction is checked on every call of `entry_point()` and `exit_point()`.
 
-`stet add` reports 2 calls of `panic` and 5 unproved guards. One call is that check. The other is in
+`stet add` reports 3 calls of `panic` and 5 unproved guards. One call is that check. Another is in
 `Fraction.to_float`, for a float that would be infinite, which a coordinate between two Ints can't
-be. The guards are on the stack, in five recursions that only go down the tree.
+be. The third is in removing or moving a key, and is proved never to be reached. The guards are on
+the stack, in five recursions that only go down the tree.
 
 ## What's only tested
 - That a fraction is in lowest terms, that `to_float()` gives the nearest float, and how points and
   fractions are printed.
 - Keys that aren't Ints.
+- That a program which imports the package can be released. test/importers.sh releases the example
+  above, and a program that makes every call with four kinds of key.
 - How long the edits, the queries and `apply` take. test/large.stet runs a hull with 200,000 corners.
   test/scaling.stet compares the times of edits, moves and queries on 256 and 131,072 points, where
   few of them are corners.

@@ -68,7 +68,9 @@ pub fn Places.vacate(edit self, point: Point, key: K) -> Change {
     }
   }
 
-  edit keys = @keys[point]
+  // The claims rule this panic out. An index or a `never` would stop an importer's release, which
+  // checks the guards in generic code again, and without the claims.
+  edit keys = @keys.get(point) else panic("a key's position is occupied")
   keys.swap_remove(key)
   if not keys.is_empty() { return Change {} }
 
