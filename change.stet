@@ -83,8 +83,6 @@ fn counterclockwise(take corners: List<Point>) -> List<Point> {
   }
 
   proof if are_distinct(old corners) {
-    prove is_rising(corners)
-
     // The lemma spares importers a long search.
     prove is_rising(lower) by {
       filter_is_rising(corners, corner => diagonal.side_of(corner) <= 0)

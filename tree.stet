@@ -61,7 +61,7 @@ pub fn Tree.height(self) -> Int {
 fn height_over(left: Tree, right: Tree) -> u16 {
   proved require left.is_sound() and right.is_sound() and lean_is_within(1, left, right)
 
-  proof height_is_small(left)
+  proof height_is_small(left)   // A height fits in a u16.
   proof height_is_small(right)  // Either may be the taller.
   u16(max(left.height(), right.height()) + 1)
 }
