@@ -29,7 +29,8 @@ fn main() {
 demo/main.stet follows a moving window of readings, and uses each kind of query.
 
 ## Calls
-"Left" and "counterclockwise" suppose that y grows upward. A key can be of any type that a Map takes.
+"Left" and "counterclockwise" suppose that y grows upward. A key can be of any type that a Map takes,
+if it owns its data and can be copied. So use Text and not Str.
 
 | Call | What it does |
 |-|-|
@@ -47,17 +48,20 @@ length fails with `NoDirection`.
 
 A `Change` lists the `exposed` and `hidden` corners, where a removed corner counts as hidden.
 `change.apply(edit corners)` turns the previous list of corners into exactly the new one, and
-`change.followed_by(next)` gives the net effect of two edits.
+`change.followed_by(next)` gives the net effect of two edits. Apply each change once and in order,
+since `apply` doesn't notice one that was skipped or repeated, and gives a wrong list.
 
 ## Speed
 The points are the leaves of an AVL tree, whose branches remember the two bridges that join their
 children's hulls. An edit repairs only the bridges along its path that it broke. With n points, an
 edit takes O(log² n) time, plus O(log n) at most for each corner that comes or goes. (A move counts
 as an insert and then a removal.) A query takes O(log n), and `corners()` that much for each corner.
-`apply` sorts the list that it's given, unless the change is empty.
+`apply` sorts the list that it's given, unless the change is empty. `followed_by` reads all of both
+changes, so a running total gets slow if it grows to thousands of corners. Call `corners()` instead.
 
 With a million points, bench/main.stet measured 2 to 7 µs for an edit, 0.1 to 6 µs for a query, and
 about 350 bytes for each point. Points that are 2^63 or more apart need big integers, which are slower.
+A position keeps room for the most keys that it has had at once, until its last key is removed.
 
 ## What's proved
 These hold after any edits, for any coordinates. The proofs are checked with Ints as keys, and rely on
@@ -102,7 +106,7 @@ the stack, in five recursions that only go down the tree.
 ## What's only tested
 - That a fraction is in lowest terms, that `to_float()` gives the nearest float, and how points and
   fractions are printed.
-- Keys that aren't Ints.
+- Keys that aren't Ints, and that `keys_at` lists no key twice.
 - That a program which imports the package can be released. test/importers.sh releases the example
   above, and a program that makes every call with four kinds of key.
 - How long the edits, the queries and `apply` take. test/large.stet runs a hull with 200,000 corners.
