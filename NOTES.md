@@ -1,20 +1,7 @@
 # Notes
 
 ## Open questions about the spec
-- **Keys "of any type".** A key has to be found again, so it may be of any type that can be a Map's
-  key, if it owns its data and can be copied. That leaves out floats and Str.
-- **Inserting under a key that's in use.** The spec doesn't say. The key moves to the new position,
-  and one change reports the net effect.
-- **Should `apply` refuse a list that doesn't fit the change?** It trusts its caller. A change that's
-  applied twice lists a corner twice, and a skipped one leaves a wrong hull, with no warning. It
-  could fail if a hidden corner is missing or an exposed one is there already. That would catch a
-  repeat but not every skip, and each caller would have a failure to handle.
-- **Is there a need to add up very many changes?** `followed_by` copies the total each time, so
-  adding up 50,000 edits that each make a corner takes about 11 s, and the time grows with the
-  square of their number. A new call that took a list of changes could do it in one pass.
-- **Should a position give memory back as its keys leave?** It only does when the last one has gone.
-  If 10,000 keys pass through 1,000 positions and leave a key at each, the hull holds about 500 MB.
-  Shrinking them would cost a count at every position, and some time in removals.
+None.
 
 ## Rules that must always hold
 1. After any edits, the hull is the one that I'd get by building it from scratch.
@@ -26,6 +13,11 @@
    at every point.
 7. An edit or a query stays fast however many points there are, and in whatever order they came.
 8. A program that imports the package can be released, whatever the type of its keys.
+9. After any edits, every answer about a range of x is exactly what a new hull of just that range's
+   keys would give, for any coordinates.
+10. Removing a range removes its keys and no others, and applying its change to the previous corners
+    gives exactly the new ones.
+11. A question about a range stays fast however many points are in it or outside it.
 
 ## Other rules
 - A change's lists are in no promised order, and no point is in both.
@@ -34,3 +26,17 @@
 - If all the points are in line, the hull has no inside. A line across it enters by one edge and
   leaves by the same edge reversed.
 - A tangent point may be both `left` and `right`, if the hull is one point or is seen end on.
+- A range includes both its ends, which may be any coordinates. If the lowest is above the highest,
+  it's empty, which isn't a failure.
+- Asking about a range needs nothing set up, changes nothing, and only has to read the hull.
+- A range's keys are listed in order of x and then y. Those that share a position come in any order.
+- Removing a range returns its keys as listing would have, and the net change to the whole hull. A
+  point that would have been a corner only partway through is in neither list.
+- A key may be of any type that can be a Map's key, if it owns its data and can be copied. That
+  leaves out floats and Str.
+- Inserting under a key that's in use moves it, and one change reports the net effect.
+- `apply` trusts its caller. A change that's skipped or applied twice gives a wrong list, with no
+  warning.
+- There's no call that adds up a list of changes. `followed_by` copies the total each time, so a
+  long running total takes quadratic time.
+- A position may keep room for the most keys that it has had, until its last key goes.
