@@ -4,7 +4,7 @@
 // No hull is stored. A branch's chain is the start of one child's chain, then the bridge, and then
 // the end of the other child's chain.
 
-part proofs/bridges, proofs/chains, proofs/edges, proofs/heights
+part view, proofs/bridges, proofs/chains, proofs/edges, proofs/heights
 
 import ./geometry { Arrow, Point, cross, leftness, meet_by, meeting_is_by }
 
@@ -123,8 +123,8 @@ fn joined(take left: Tree, split: Point, take right: Tree) -> Tree {
   claim result.height() == max((old left).height(), (old right).height()) + 1
   claim result.is_balanced()
 
-  lower = find_bridge(:lower, left, split, right)
-  upper = find_bridge(:upper, right, split, left)
+  lower = find_bridge(:lower, left.view(), split, right.view())
+  upper = find_bridge(:upper, right.view(), split, left.view())
   height = height_over(left, right)
   :branch(Branch { left, right, split, height, lower, upper })
 }
@@ -135,8 +135,8 @@ fn Branch.repair(edit self, chain: Chain) {
   claim @bridge(chain.opposite()) == (old self).bridge(chain.opposite())
 
   match chain {
-    :lower => @lower = find_bridge(:lower, @left, @split, @right)
-    :upper => @upper = find_bridge(:upper, @right, @split, @left)
+    :lower => @lower = find_bridge(:lower, @left.view(), @split, @right.view())
+    :upper => @upper = find_bridge(:upper, @right.view(), @split, @left.view())
   }
 }
 
@@ -223,14 +223,20 @@ fn opened(take tree: Tree) -> Branch {
 // on either side of `split`. If several points are in line with it, it joins the outermost two.
 //
 // Each step compares the two trees' own bridges, and rules out a child of one of them.
-fn find_bridge(chain: Chain, first: Tree, split: Point, second: Tree) -> Arrow {
-  proved require first.is_sound() and second.is_sound() and are_apart(chain, first, split, second)
-  claim is_bridge(result, first, second) by {
-    near_second_is_covered(chain, first, split, second, result)
-    far_first_is_covered(chain, first, split, second, result)
-    near_first_is_covered(chain, first, split, second, result)
-    far_second_is_covered(chain, first, split, second, result)
+fn find_bridge(chain: Chain, first: View, split: Point, second: View) -> Arrow {
+  spec near_tree = first.tree()
+  spec far_tree = second.tree()
+  proved require near_tree.is_sound() and far_tree.is_sound()
+  proved require are_apart(chain, near_tree, split, far_tree)
+  decreases near_tree.depth() + far_tree.depth()
+  claim is_bridge(result, near_tree, far_tree) by {
+    near_second_is_covered(chain, near_tree, split, far_tree, result)
+    far_first_is_covered(chain, near_tree, split, far_tree, result)
+    near_first_is_covered(chain, near_tree, split, far_tree, result)
+    far_second_is_covered(chain, near_tree, split, far_tree, result)
   }
+
+  claim terminates
 
   match (first, second) {
     (:leaf(from), :leaf(to)) => Arrow { from, to }
@@ -255,12 +261,12 @@ fn find_bridge(chain: Chain, first: Tree, split: Point, second: Tree) -> Arrow {
       } else if far_edge.side_of(near_edge.to) <= 0 {
         find_bridge(chain, first, split, far.second(chain))
       } else if meet_by(near_edge, far_edge, split) == (chain == :lower) {
-        proof one_edge_is_kept(chain, near, split, far)
+        proof one_edge_is_kept(chain, near.branch(), split, far.branch())
 
         // The edges' lines meet on the near side of the split, so no far point can hide near_edge.
         find_bridge(chain, near.second(chain), split, second)
       } else {
-        proof one_edge_is_kept(chain, near, split, far)
+        proof one_edge_is_kept(chain, near.branch(), split, far.branch())
         find_bridge(chain, first, split, far.first(chain))
       }
     }
@@ -346,11 +352,22 @@ pub spec fn Tree.is_balanced(self) -> Bool {
     and branch.height > 0
 }
 
+// Whether every branch has a greater height than its children. A search needs no more of a balance
+// than this, which a section has too.
+pub spec fn Tree.is_layered(self) -> Bool {
+  :branch(branch) = self else return true
+  branch.left.is_layered()
+    and branch.right.is_layered()
+    and branch.height > max(branch.left.height(), branch.right.height())
+}
+
 spec fn lean_is_within(levels: Int, left: Tree, right: Tree) -> Bool {
   left.is_balanced() and right.is_balanced() and -levels <= left.height() - right.height() <= levels
 }
 
 spec fn Tree.depth(self) -> Int {
+  claim result >= 0
+
   :branch(branch) = self else return 0
   max(branch.left.depth(), branch.right.depth()) + 1
 }
