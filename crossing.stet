@@ -6,7 +6,7 @@ import big { Integer }
 import ./geometry { Arrow, Point, big_cross, cross, leftness }
 import ./outline { chain_along, end_of, first_edge, has_edge_into, is_as_far_right, rightmost }
 import ./tree {
-  Tree, corner_is_not_passed, crosses_are_related, edge_leaves_corner, in_order, join,
+  Tree, View, corner_is_not_passed, crosses_are_related, edge_leaves_corner, in_order, join,
 }
 
 // A place on the boundary: a corner, or somewhere strictly between an edge's ends. Edges point
@@ -21,8 +21,9 @@ pub type Crossing { line: Arrow, pub readonly entry: Contact, pub readonly exit:
 Crossing is Equal
 
 // Returns none if the line misses. Its two points have to differ.
-pub fn find(tree: Tree, line: Arrow) -> Crossing? {
-  proved require tree.is_sound() and tree.is_balanced() and line.from != line.to
+pub fn find(view: any View, line: Arrow) -> Crossing? {
+  spec tree = view.tree()
+  proved require tree.is_sound() and tree.is_layered() and line.from != line.to
   claim if result is some(found) {
     found.given_line() == line
       and is_exit(tree, line, found.exit)
@@ -32,21 +33,22 @@ pub fn find(tree: Tree, line: Arrow) -> Crossing? {
   }
 
   backward = Arrow { from: line.to, to: line.from }
-  right = rightmost(tree, line)
-  left = rightmost(tree, backward)
+  right = rightmost(view, line)
+  left = rightmost(view, backward)
   if line.side_of(right) > 0 or line.side_of(left) < 0 { return none }
 
   Crossing {
     line,
-    entry: exit_of(tree, backward, left, right),
-    exit: exit_of(tree, line, right, left),
+    entry: exit_of(view, backward, left, right),
+    exit: exit_of(view, line, right, left),
   }
 }
 
 // A line leaves the hull where the boundary first reaches it, on the way from the corner that's
 // farthest to the line's right to the one that's farthest to its left.
-fn exit_of(tree: Tree, line: Arrow, right: Point, left: Point) -> Contact {
-  proved require tree.is_sound() and tree.is_balanced() and line.from != line.to
+fn exit_of(view: any View, line: Arrow, right: Point, left: Point) -> Contact {
+  spec tree = view.tree()
+  proved require tree.is_sound() and tree.is_layered() and line.from != line.to
   proved require tree.has(right) and tree.has_corner(chain_along(line), right)
   proved require tree.has(left) and tree.has_corner(chain_along(line).opposite(), left)
   proved require leftness(line, right) <= 0 <= leftness(line, left)
@@ -61,22 +63,23 @@ fn exit_of(tree: Tree, line: Arrow, right: Point, left: Point) -> Contact {
   // That way starts on one chain and ends on the other.
   near = chain_along(line)
   far = near.opposite()
-  found = if line.side_of(end_of(tree, near)) >= 0 {
+  found = if line.side_of(end_of(view, near)) >= 0 {
     first =
-      first_edge(tree, near, edge => near.precedes(right, edge.to) and line.side_of(edge.to) >= 0)
-    proof has_edge_into(tree, near, first?.from else end_of(tree, near))
+      first_edge(view, near, edge => near.precedes(right, edge.to) and line.side_of(edge.to) >= 0)
+    proof has_edge_into(tree, near, first?.from else end_of(view, near))
     proof if first is some(edge) { corner_is_not_passed(tree, near, edge, right) }
     prove first is some(edge) and is_reaching(tree, line, edge)
     first
   } else {
-    first = first_edge(tree, far, edge => far.precedes(left, edge.to) or line.side_of(edge.to) >= 0)
-    proof has_edge_into(tree, far, first?.from else end_of(tree, far))
+    first = first_edge(view, far, edge => far.precedes(left, edge.to) or line.side_of(edge.to) >= 0)
+    proof has_edge_into(tree, far, first?.from else end_of(view, far))
     proof if first is some(edge) { corner_is_not_passed(tree, far, edge, left) }
     prove first is some(edge) and is_reaching(tree, line, edge)
     first
   }
 
-  reaching = found else never  // The boundary goes from one side of the line to the other.
+  // The claims rule this panic out, but they aren't used for a `never` in generic code.
+  reaching = found else panic("the boundary goes from one side of the line to the other")
   proof if leftness(line, reaching.to) == 0 { leaves_at_edge_end(tree, line, reaching) }
   if line.side_of(reaching.to) == 0 { :corner(reaching.to) } else { :edge(reaching) }
 }

@@ -133,7 +133,7 @@ pub fn Hull.corners(self) -> List<Point> {
   claim never panics except ["deep recursion"]
   claim terminates
 
-  if @places.tree is some(tree) { outline.corners(tree) } else { [] }
+  if @places.tree is some(tree) { outline.corners(tree.view()) } else { [] }
 }
 
 // Says whether a point is inside the hull, on its boundary or outside it.
@@ -145,7 +145,7 @@ pub fn Hull.locate(self, point: Point) -> Location {
   claim never panics except ["deep recursion"]
   claim terminates
 
-  if @places.tree is some(tree) { outline.locate(tree, point) } else { :outside }
+  if @places.tree is some(tree) { outline.locate(tree.view(), point) } else { :outside }
 }
 
 // The corners where the two tangents from an outside point touch the hull. Returns none if the
@@ -169,7 +169,7 @@ pub fn Hull.tangents(self, point: Point) -> Tangents? {
   claim never panics except ["deep recursion"]
   claim terminates
 
-  outline.tangents(try @places.tree, point)
+  outline.tangents((try @places.tree).view(), point)
 }
 
 // The corner that's farthest in a direction, such as (0, 1) for the highest. Of two that are
@@ -197,7 +197,7 @@ pub fn Hull.farthest(self, direction: Point) -> Point? fails NoDirection {
   // This is the direction turned a quarter left, without negating a number that may be the least
   // Int.
   heading = Arrow { from: Point { x: direction.y, y: 0 }, to: Point { x: 0, y: direction.x } }
-  outline.rightmost(try @places.tree, heading)
+  outline.rightmost((try @places.tree).view(), heading)
 }
 
 // Where the endless line through two points enters the hull and leaves it, as it heads from the
@@ -218,7 +218,7 @@ pub fn Hull.crossing(self, from: Point, toward: Point) -> Crossing? fails NoDire
   claim terminates
 
   if from == toward { fail NoDirection {} }
-  crossing.find(try @places.tree, Arrow { from, to: toward })
+  crossing.find((try @places.tree).view(), Arrow { from, to: toward })
 }
 
 // The claims above are written in terms of these definitions, which are never compiled.

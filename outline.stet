@@ -6,7 +6,7 @@ import ./geometry {
   Arrow, Point, cross, is_in_order, is_listed_before, is_listed_by, leftness, turn,
 }
 import ./tree {
-  Branch, Chain, Tree, allows, are_distinct, chain_is_spliced, corner_is_not_passed,
+  Branch, Chain, Tree, View, allows, are_distinct, chain_is_spliced, corner_is_not_passed,
   corner_is_point, crosses_are_related, edge_joins_corners, edge_leaves_corner, end_is_corner,
   extreme_is_corner, goes_around_once, has_edge_after, has_edge_before, in_order, join,
   point_past_end_is_outside, spanned_point_is_allowed,
@@ -20,7 +20,8 @@ pub type Location = inside | boundary | outside
 pub data Tangents { left: Point, right: Point }
 
 // The corners, counterclockwise from the least point.
-pub fn corners(tree: Tree) -> List<Point> {
+pub fn corners(view: any View) -> List<Point> {
+  spec tree = view.tree()
   proved require tree.is_sound()
   claim result.size > 0 and every point: Point {
     if tree.has(point) { result[0] <= point }
@@ -32,17 +33,17 @@ pub fn corners(tree: Tree) -> List<Point> {
   claim is_in_order(result)
   claim lists_edges(tree, result) by { lists_every_edge(tree, result) }
 
-  least = start_of(tree, :lower)
-  greatest = end_of(tree, :lower)
+  least = start_of(view, :lower)
+  greatest = end_of(view, :lower)
   var found: List<Point> = [least]
   proof extreme_is_corner(tree, least)
   proof extreme_is_corner(tree, greatest)  // Both chains have both ends.
   proof corners_are_points(tree)
   if least == greatest { return found }
 
-  push_corners(tree, :lower, least, greatest, edit found)
+  push_corners(view, :lower, least, greatest, edit found)
   spec turn_at = found.size - 1
-  push_corners(tree, :upper, greatest, least, edit found)
+  push_corners(view, :upper, greatest, least, edit found)
   spec ring = found
   proof goes_around_once(tree, ring, turn_at)
   proof walk_is_in_order(tree, ring, turn_at)
@@ -51,8 +52,9 @@ pub fn corners(tree: Tree) -> List<Point> {
 }
 
 // The corners that a point would hide if it were inserted. Returns none if it wouldn't be a corner.
-pub fn corners_hidden_by(tree: Tree, point: Point) -> List<Point>? {
-  proved require tree.is_sound() and tree.is_balanced() and not tree.has(point)
+pub fn corners_hidden_by(view: any View, point: Point) -> List<Point>? {
+  spec tree = view.tree()
+  proved require tree.is_sound() and tree.is_layered() and not tree.has(point)
   claim if result is some(hidden) {
     are_distinct(hidden) and every corner in hidden { tree.is_corner(corner) }
   }
@@ -70,7 +72,7 @@ pub fn corners_hidden_by(tree: Tree, point: Point) -> List<Point>? {
     }
   } by {
     if is_grown(grown, tree, point) {
-      if tangents(tree, point) is some(seen) {
+      if tangents(view, point) is some(seen) {
         outside_point_cuts_off(grown, tree, point, seen, corner)
       } else {
         covered_point_changes_nothing(grown, tree, point, corner)
@@ -78,8 +80,8 @@ pub fn corners_hidden_by(tree: Tree, point: Point) -> List<Point>? {
     }
   }
 
-  neighbors = try tangents(tree, point)
-  corners_between(tree, neighbors.left, neighbors.right)
+  neighbors = try tangents(view, point)
+  corners_between(view, neighbors.left, neighbors.right)
 }
 
 // Whether `grown` is any sound tree that has the points of `tree`, and this one.
@@ -90,7 +92,8 @@ spec fn is_grown(grown: Tree, tree: Tree, point: Point) -> Bool {
 
 // The corners that are passed in going counterclockwise from one corner to another, or all the way
 // around if they're the same.
-fn corners_between(tree: Tree, start: Point, end: Point) -> List<Point> {
+fn corners_between(view: any View, start: Point, end: Point) -> List<Point> {
+  spec tree = view.tree()
   proved require tree.is_sound() and tree.is_corner(start) and tree.is_corner(end)
   claim are_distinct(result)
   claim every point: Point {
@@ -98,9 +101,9 @@ fn corners_between(tree: Tree, start: Point, end: Point) -> List<Point> {
   }
 
   var found = List<Point>(), at = start
-  if tree is :leaf(_) { return found }
+  if view.point() is not none { return found }
 
-  diagonal = Arrow { from: start_of(tree, :lower), to: end_of(tree, :lower) }
+  diagonal = Arrow { from: start_of(view, :lower), to: end_of(view, :lower) }
   proof if tree is :branch(branch) { chain_is_spliced(:lower, branch) }
 
   // A pass follows one chain, so there are three at most.
@@ -120,7 +123,7 @@ fn corners_between(tree: Tree, start: Point, end: Point) -> List<Point> {
     stop = if is_last { end } else if chain == :lower { diagonal.to } else { diagonal.from }
     proof pass_is_arc(tree, diagonal, chain, at, stop, end)
     prove every point in found { not is_passed(tree, chain, at, stop, point) }
-    push_corners(tree, chain, at, stop, edit found)
+    push_corners(view, chain, at, stop, edit found)
     prove every point: Point {
       found.has(point)
         == (tree.is_corner(point) and (point == stop or is_on_arc(diagonal, start, point, stop)))
@@ -151,19 +154,20 @@ fn chain_leaving(diagonal: Arrow, corner: Point) -> Chain {
   if corner == diagonal.from or diagonal.side_of(corner) < 0 { :lower } else { :upper }
 }
 
-pub fn locate(tree: Tree, point: Point) -> Location {
-  proved require tree.is_sound() and tree.is_balanced()
+pub fn locate(view: any View, point: Point) -> Location {
+  spec tree = view.tree()
+  proved require tree.is_sound() and tree.is_layered()
   claim (result != :outside) == tree.covers(point)
   claim (result == :inside) == tree.surrounds(point)
 
-  if tree is :leaf(only) {
+  if view.point() is some(only) {
     prove tree.has_edge(join(only, only))
     return if only == point { :boundary } else { :outside }
   }
 
-  proof point_past_end_is_outside(tree, start_of(tree, :lower), end_of(tree, :lower), point)
-  lower = edge_reaching(tree, :lower, point) else return :outside
-  upper = edge_reaching(tree, :upper, point) else return :outside
+  proof point_past_end_is_outside(tree, start_of(view, :lower), end_of(view, :lower), point)
+  lower = edge_reaching(view, :lower, point) else return :outside
+  upper = edge_reaching(view, :upper, point) else return :outside
   proof spanned_point_is_allowed(tree, :lower, lower, point)
   proof spanned_point_is_allowed(tree, :upper, upper, point)
   side = min(lower.side_of(point), upper.side_of(point))
@@ -171,17 +175,18 @@ pub fn locate(tree: Tree, point: Point) -> Location {
 }
 
 // Returns none unless the point is outside.
-pub fn tangents(tree: Tree, point: Point) -> Tangents? {
-  proved require tree.is_sound() and tree.is_balanced()
+pub fn tangents(view: any View, point: Point) -> Tangents? {
+  spec tree = view.tree()
+  proved require tree.is_sound() and tree.is_layered()
   claim (result is none) == tree.covers(point)
   claim if result is some(seen) { are_tangents(tree, point, seen) }
 
-  if locate(tree, point) != :outside { return none }
+  if locate(view, point) != :outside { return none }
 
   // These are the chains on which the boundary would arrive at the point, and leave it.
-  (arriving, leaving) = if point < start_of(tree, :lower) {
+  (arriving, leaving) = if point < start_of(view, :lower) {
     (Chain.upper, Chain.lower)
-  } else if edge_reaching(tree, :lower, point) is some(edge) {
+  } else if edge_reaching(view, :lower, point) is some(edge) {
     proof outside_is_beyond(tree, edge, point)
     if edge.side_of(point) < 0 { (Chain.lower, Chain.lower) } else { (Chain.upper, Chain.upper) }
   } else {
@@ -195,12 +200,12 @@ pub fn tangents(tree: Tree, point: Point) -> Tangents? {
 
   // The edges that would survive are those that have the point on their left.
   left = first_corner(
-    tree,
+    view,
     arriving,
     edge => not arriving.precedes(edge.to, point) or edge.side_of(point) <= 0,
   )
   right = first_corner(
-    tree,
+    view,
     leaving,
     edge => leaving.precedes(point, edge.from) and edge.side_of(point) > 0,
   )
@@ -221,8 +226,9 @@ pub spec fn are_tangents(tree: Tree, viewer: Point, seen: Tangents) -> Bool {
 
 // The corner that's farthest to the right of a heading, or of two such, the one farther along it.
 // That's where the boundary first turns to the left of the heading.
-pub fn rightmost(tree: Tree, heading: Arrow) -> Point {
-  proved require tree.is_sound() and tree.is_balanced() and heading.from != heading.to
+pub fn rightmost(view: any View, heading: Arrow) -> Point {
+  spec tree = view.tree()
+  proved require tree.is_sound() and tree.is_layered() and heading.from != heading.to
   claim tree.has(result) and tree.has_corner(chain_along(heading), result)
   claim every point: Point {
     if tree.has(point) { is_as_far_right(result, point, heading) }
@@ -230,7 +236,7 @@ pub fn rightmost(tree: Tree, heading: Arrow) -> Point {
     if tree.has(point) { is_rightmost_here(tree, heading, result, point) }
   }
 
-  first_corner(tree, chain_along(heading), edge => turn(heading, edge) > 0)
+  first_corner(view, chain_along(heading), edge => turn(heading, edge) > 0)
 }
 
 // Whether a corner is farther to the right of a heading than a point is, or else as far, and at
@@ -246,53 +252,56 @@ pub fn chain_along(heading: Arrow) -> Chain {
 }
 
 // The chain's first edge that gets as far along as the point. It's none if the chain ends before.
-fn edge_reaching(tree: Tree, chain: Chain, point: Point) -> Arrow? {
-  proved require tree.is_sound() and tree.is_balanced()
+fn edge_reaching(view: any View, chain: Chain, point: Point) -> Arrow? {
+  spec tree = view.tree()
+  proved require tree.is_sound() and tree.is_layered()
   claim if result is some(edge) {
     tree.has_edge_on(chain, edge)
       and not chain.precedes(edge.to, point)
       and (chain.precedes(edge.from, point) or tree.has_none_before(chain, edge.from))
   } else {
-    tree is :leaf(_) or chain.precedes(end_of(tree, chain), point)
+    tree is :leaf(_) or chain.precedes(end_of(view, chain), point)
   }
 
-  found = first_edge(tree, chain, edge => not chain.precedes(edge.to, point))
-  proof has_edge_into(tree, chain, found?.from else end_of(tree, chain))
+  found = first_edge(view, chain, edge => not chain.precedes(edge.to, point))
+  proof has_edge_into(tree, chain, found?.from else end_of(view, chain))
   found
 }
 
 // Where the chain's first matching edge starts, or where the chain ends if none matches.
-fn first_corner(tree: Tree, chain: Chain, matches: fn(Arrow) -> Bool) -> Point {
-  proved require tree.is_sound() and tree.is_balanced()
+fn first_corner(view: any View, chain: Chain, matches: fn(Arrow) -> Bool) -> Point {
+  spec tree = view.tree()
+  proved require tree.is_sound() and tree.is_layered()
   claim tree.has(result) and tree.has_corner(chain, result)
   claim tree.has_none_before(chain, result) or says(matches, tree.edge_before(chain, result), false)
   claim tree.has_none_after(chain, result) or says(matches, tree.edge_after(chain, result), true)
 
-  first_edge(tree, chain, matches)?.from else end_of(tree, chain)
+  first_edge(view, chain, matches)?.from else end_of(view, chain)
 }
 
 // Finds the chain's first matching edge in one descent. Every edge after a match has to match too.
 //
 // A bridge low in the tree may be hidden by one above it. Such a bridge lies beyond an edge that
 // has already been tried, so it's passed over, and `matches` only sees edges of the whole hull.
-pub fn first_edge(tree: Tree, chain: Chain, matches: fn(Arrow) -> Bool) -> Arrow? {
-  proved require tree.is_sound() and tree.is_balanced()
+pub fn first_edge(view: any View, chain: Chain, matches: fn(Arrow) -> Bool) -> Arrow? {
+  spec tree = view.tree()
+  proved require tree.is_sound() and tree.is_layered()
 
   // What's found matches, and the edge before it doesn't. If nothing is, the last edge doesn't.
-  spec stop = result?.from else end_of(tree, chain)
+  spec stop = result?.from else end_of(view, chain)
   claim if result is some(edge) { tree.has_edge_on(chain, edge) and says(matches, edge, true) }
   claim tree.has_none_before(chain, stop) or says(matches, tree.edge_before(chain, stop), false)
   claim tree.has_corner(chain, stop)
   claim if result is some(edge) { tree.edge_after(chain, stop) == edge }
 
-  spec least = start_of(tree, chain)
-  spec greatest = end_of(tree, chain)
+  spec least = start_of(view, chain)
+  spec greatest = end_of(view, chain)
   proof extreme_is_corner(tree, least)
   proof extreme_is_corner(tree, greatest)  // Both chains have both ends.
-  var node: read Tree = tree, passed: Point? = none, found: Arrow? = none
-  for level in 0..tree.height() {
-    invariant node.is_balanced() and level + node.height() <= tree.height()
-    invariant holds_stretch(node, tree, chain, passed else least, found?.from else greatest)
+  var node = view, passed: Point? = none, found: Arrow? = none
+  for level in 0..view.height() {
+    invariant node.tree().is_layered() and level + node.tree().height() <= tree.height()
+    invariant holds_stretch(node.tree(), tree, chain, passed else least, found?.from else greatest)
     invariant if passed is some(start) { says(matches, tree.edge_before(chain, start), false) }
 
     // The stretch that's left ends where the earliest match so far starts.
@@ -302,19 +311,22 @@ pub fn first_edge(tree: Tree, chain: Chain, matches: fn(Arrow) -> Bool) -> Arrow
         and tree.edge_after(chain, edge.from) == edge
     }
 
-    :branch(branch) = node else break
-    proof stretch_is_split(branch, tree, chain, passed else least, found?.from else greatest)
-    bridge = branch.bridge(chain)
+    if node.point() is not none { break }
+    proof if node.tree() is :branch(branch) {
+      stretch_is_split(branch, tree, chain, passed else least, found?.from else greatest)
+    }
+
+    bridge = node.bridge(chain)
     if passed is some(start) and not chain.precedes(start, bridge.to) {
-      node = branch.second(chain)
+      node = node.second(chain)
     } else if found is some(edge) and not chain.precedes(bridge.from, edge.from) {
-      node = branch.first(chain)
+      node = node.first(chain)
     } else if ask(matches, bridge) {
       found = bridge
-      node = branch.first(chain)
+      node = node.first(chain)
     } else {
       passed = bridge.to
-      node = branch.second(chain)
+      node = node.second(chain)
     }
 
     if found?.from == passed { break }  // No edge is left between the two.
@@ -331,26 +343,34 @@ spec fn says(matches: fn(Arrow) -> Bool, edge: Arrow, answer: Bool) -> Bool {
 // A claim can only ask whether a named function returns, so a test is called through this one.
 fn ask(matches: fn(Arrow) -> Bool, edge: Arrow) -> Bool { matches(edge) }
 
-fn start_of(tree: Tree, chain: Chain) -> Point {
+// allow(deep-input): it only goes down the tree, which is shallow.
+fn start_of(view: any View, chain: Chain) -> Point {
+  spec tree = view.tree()
+  decreases tree.depth()
+  claim terminates
   claim if tree.is_sound() {
     tree.has(result) and every point: Point {
       if tree.has(point) { not chain.precedes(point, result) }
     }
   }
 
-  match tree {
-    :leaf(point) => point
-    :branch(branch) => start_of(branch.first(chain), chain)
-  }
+  view.point() else start_of(view.first(chain), chain)
 }
 
-pub fn end_of(tree: Tree, chain: Chain) -> Point { start_of(tree, chain.opposite()) }
+pub fn end_of(view: any View, chain: Chain) -> Point {
+  claim result == start_of(view, chain.opposite())
+
+  start_of(view, chain.opposite())
+}
 
 // Pushes the chain's corners that come after `start`, up to and including `end`. Both have to be
 // corners of the chain.
-fn push_corners(tree: Tree, chain: Chain, start: Point, end: Point, edit found: List<Point>) {
+// allow(deep-input): it only goes down the tree, which is shallow.
+fn push_corners(view: any View, chain: Chain, start: Point, end: Point, edit found: List<Point>) {
+  spec tree = view.tree()
   proved require tree.is_sound() and tree.has_corner(chain, start) and tree.has_corner(chain, end)
   proved require not chain.precedes(end, start)
+  decreases tree.depth()
   spec is_fresh = are_distinct(old found)
     and every point in old found { not is_passed(tree, chain, start, end, point) }
   claim (old found).is_prefix_of(found)
@@ -367,26 +387,28 @@ fn push_corners(tree: Tree, chain: Chain, start: Point, end: Point, edit found: 
   claim if start != end { found.last() == end }
   claim if start == end { found == old found }
   claim if is_fresh { are_distinct(found) }
+  claim terminates
 
   if start == end { return }
-  :branch(branch) = tree else never  // A tree with two corners is a branch.
-  proof chain_is_spliced(chain, branch)
-  bridge = branch.bridge(chain)
+
+  // A tree with two corners is a branch.
+  proof if tree is :branch(branch) { chain_is_spliced(chain, branch) }
+  bridge = view.bridge(chain)
   if not chain.precedes(start, bridge.to) {
-    push_corners(branch.second(chain), chain, start, end, edit found)
+    push_corners(view.second(chain), chain, start, end, edit found)
   } else if not chain.precedes(bridge.from, end) {
-    push_corners(branch.first(chain), chain, start, end, edit found)
+    push_corners(view.first(chain), chain, start, end, edit found)
   } else {
-    push_corners(branch.first(chain), chain, start, bridge.from, edit found)
+    push_corners(view.first(chain), chain, start, bridge.from, edit found)
     prove if is_fresh { are_distinct(found) and not found.has(bridge.to) }
     found.push(bridge.to)
     prove if is_fresh {
       are_distinct(found) and every point in found {
-        not is_passed(branch.second(chain), chain, bridge.to, end, point)
+        not is_passed(view.second(chain).tree(), chain, bridge.to, end, point)
       }
     }
 
-    push_corners(branch.second(chain), chain, bridge.to, end, edit found)
+    push_corners(view.second(chain), chain, bridge.to, end, edit found)
   }
 }
 

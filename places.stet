@@ -89,5 +89,5 @@ fn corners_hidden_by(tree: Tree?, point: Point) -> List<Point>? {
   }
 
   proof if tree is some(root) { outline.corners_are_points(root) }
-  if tree is some(root) { outline.corners_hidden_by(root, point) } else { some([]) }
+  if tree is some(root) { outline.corners_hidden_by(root.view(), point) } else { some([]) }
 }

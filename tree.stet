@@ -219,56 +219,47 @@ fn opened(take tree: Tree) -> Branch {
   branch
 }
 
-// Finds the edge of the chain that leads from a point of `first` to a point of `second`, which lie
-// on either side of `split`. If several points are in line with it, it joins the outermost two.
+// Finds the edge of the chain that leads from a point of `near` to a point of `far`, which lie on
+// either side of `split`. If several points are in line with it, it joins the outermost two.
 //
 // Each step compares the two trees' own bridges, and rules out a child of one of them.
-fn find_bridge(chain: Chain, first: View, split: Point, second: View) -> Arrow {
-  spec near_tree = first.tree()
-  spec far_tree = second.tree()
-  proved require near_tree.is_sound() and far_tree.is_sound()
-  proved require are_apart(chain, near_tree, split, far_tree)
-  decreases near_tree.depth() + far_tree.depth()
-  claim is_bridge(result, near_tree, far_tree) by {
-    near_second_is_covered(chain, near_tree, split, far_tree, result)
-    far_first_is_covered(chain, near_tree, split, far_tree, result)
-    near_first_is_covered(chain, near_tree, split, far_tree, result)
-    far_second_is_covered(chain, near_tree, split, far_tree, result)
+// allow(deep-input): it only goes down the trees, which are shallow.
+fn find_bridge<V: View>(chain: Chain, near: V, split: Point, far: V) -> Arrow {
+  spec first = near.tree()
+  spec second = far.tree()
+  proved require first.is_sound() and second.is_sound() and are_apart(chain, first, split, second)
+  decreases first.depth() + second.depth()
+  claim is_bridge(result, first, second) by {
+    near_second_is_covered(chain, first, split, second, result)
+    far_first_is_covered(chain, first, split, second, result)
+    near_first_is_covered(chain, first, split, second, result)
+    far_second_is_covered(chain, first, split, second, result)
   }
 
   claim terminates
 
-  match (first, second) {
-    (:leaf(from), :leaf(to)) => Arrow { from, to }
-    (:branch(near), :leaf(to)) => {
-      is_kept = near.bridge(chain).side_of(to) > 0
-      find_bridge(
-        chain,
-        if is_kept { near.second(chain) } else { near.first(chain) },
-        split,
-        second,
-      )
-    }
-    (:leaf(from), :branch(far)) => {
-      is_kept = far.bridge(chain).side_of(from) > 0
-      find_bridge(chain, first, split, if is_kept { far.first(chain) } else { far.second(chain) })
-    }
-    (:branch(near), :branch(far)) => {
-      near_edge = near.bridge(chain)
-      far_edge = far.bridge(chain)
-      if near_edge.side_of(far_edge.from) <= 0 {
-        find_bridge(chain, near.first(chain), split, second)
-      } else if far_edge.side_of(near_edge.to) <= 0 {
-        find_bridge(chain, first, split, far.second(chain))
-      } else if meet_by(near_edge, far_edge, split) == (chain == :lower) {
-        proof one_edge_is_kept(chain, near.branch(), split, far.branch())
+  if far.point() is some(to) {
+    if near.point() is some(from) { return Arrow { from, to } }
+    is_kept = near.bridge(chain).side_of(to) > 0
+    find_bridge(chain, if is_kept { near.second(chain) } else { near.first(chain) }, split, far)
+  } else if near.point() is some(from) {
+    is_kept = far.bridge(chain).side_of(from) > 0
+    find_bridge(chain, near, split, if is_kept { far.first(chain) } else { far.second(chain) })
+  } else {
+    near_edge = near.bridge(chain)
+    far_edge = far.bridge(chain)
+    if near_edge.side_of(far_edge.from) <= 0 {
+      find_bridge(chain, near.first(chain), split, far)
+    } else if far_edge.side_of(near_edge.to) <= 0 {
+      find_bridge(chain, near, split, far.second(chain))
+    } else if meet_by(near_edge, far_edge, split) == (chain == :lower) {
+      proof one_edge_is_kept(chain, first, split, second)
 
-        // The edges' lines meet on the near side of the split, so no far point can hide near_edge.
-        find_bridge(chain, near.second(chain), split, second)
-      } else {
-        proof one_edge_is_kept(chain, near.branch(), split, far.branch())
-        find_bridge(chain, first, split, far.first(chain))
-      }
+      // The edges' lines meet on the near side of the split, so no far point can hide near_edge.
+      find_bridge(chain, near.second(chain), split, far)
+    } else {
+      proof one_edge_is_kept(chain, first, split, second)
+      find_bridge(chain, near, split, far.first(chain))
     }
   }
 }
@@ -365,7 +356,7 @@ spec fn lean_is_within(levels: Int, left: Tree, right: Tree) -> Bool {
   left.is_balanced() and right.is_balanced() and -levels <= left.height() - right.height() <= levels
 }
 
-spec fn Tree.depth(self) -> Int {
+pub spec fn Tree.depth(self) -> Int {
   claim result >= 0
 
   :branch(branch) = self else return 0
@@ -375,6 +366,11 @@ spec fn Tree.depth(self) -> Int {
 spec fn Tree.leaf_count(self) -> Int {
   :branch(branch) = self else return 1
   branch.left.leaf_count() + branch.right.leaf_count()
+}
+
+pub proof fn balanced_is_layered(tree: Tree) {
+  about tree.is_balanced()
+  claim if tree.is_balanced() { tree.is_layered() }
 }
 
 // No path is longer than about twice the logarithm of the number of points.

@@ -18,11 +18,6 @@ pub type Joint {
   upper: Arrow,
 }
 
-// A node of a tree or of a section. The searches take one of these, so that they serve both.
-pub type View = leaf(Point) | branch(Fork)
-
-pub type Fork = stored(read Branch) | joint(read Joint)
-
 // The points whose x is from `low` to `high`. Returns none if there aren't any. A limit that's none
 // leaves out nothing.
 pub fn section_of(tree: Tree, low: Int?, high: Int?) -> Section? {
@@ -59,57 +54,105 @@ pub fn section_of(tree: Tree, low: Int?, high: Int?) -> Section? {
   }
 }
 
-pub fn Tree.view(self) -> View {
-  claim result.tree() == self
+// A node of a tree or of a section. The searches take one of these, so that they serve both. It's a
+// trait because testing a variant's case at each step slowed edits by up to a quarter.
+pub trait View: Copy {
+  // A leaf's point. It's none at a branch.
+  point(self) -> Point?
 
-  match self {
-    :leaf(point) => :leaf(point)
-    :branch(branch) => :branch(:stored(branch))
-  }
+  // No path down from here is longer than this.
+  height(self) -> Int
+
+  // The child whose points the chain reaches first.
+  first(take self, chain: Chain) -> Self
+    proved require @tree() is :branch(_)
+
+  bridge(self, chain: Chain) -> Arrow
+    proved require @tree() is :branch(_)
+
+  // The tree that this would be if it were copied out. All that's proved of trees holds of it.
+  spec tree(self) -> Tree
 }
 
-pub fn Section.view(self) -> View {
-  claim result.tree() == @tree()
-
-  match self {
-    :whole(tree) => tree.view()
-    :joint(joint) => :branch(:joint(joint))
-  }
-}
-
-// No path down from here is longer than this.
-pub fn View.height(self) -> Int {
-  claim result == @tree().height()
-
-  match self {
-    :leaf(_) => 0
-    :branch(:stored(branch)) => branch.height
-    :branch(:joint(joint)) => joint.height
-  }
-}
-
-// The child whose points the chain reaches first.
-pub fn Fork.first(self, chain: Chain) -> View {
-  claim result.tree() == @branch().first(chain)
-
-  match self {
-    :stored(branch) => branch.first(chain).view()
-    :joint(joint) => if chain == :lower { joint.left.view() } else { joint.right.view() }
-  }
-}
-
-pub fn Fork.second(self, chain: Chain) -> View {
-  claim result.tree() == @branch().second(chain)
+pub fn View.second(take self, chain: Chain) -> Self {
+  proved require @tree() is :branch(_)
 
   @first(chain.opposite())
 }
 
-pub fn Fork.bridge(self, chain: Chain) -> Arrow {
-  claim result == @branch().bridge(chain)
+pub type TreeView { root: read Tree }
+
+pub fn Tree.view(self) -> TreeView { TreeView { root: self } }
+
+pub TreeView is View {
+  fn point(self) -> Point? {
+    if @root is :leaf(point) { point } else { none }
+  }
+
+  fn height(self) -> Int { @root.height() }
+
+  fn first(take self, chain: Chain) -> TreeView {
+    :branch(branch) = @root else never
+    branch.first(chain).view()
+  }
+
+  fn bridge(self, chain: Chain) -> Arrow {
+    :branch(branch) = @root else never
+    branch.bridge(chain)
+  }
+
+  spec fn tree(self) -> Tree { @root }
+}
+
+pub type SectionView = whole(TreeView) | joint(read Joint)
+
+pub fn Section.view(self) -> SectionView {
+  claim result.tree() == @tree()
 
   match self {
-    :stored(branch) => branch.bridge(chain)
-    :joint(joint) => if chain == :lower { joint.lower } else { joint.upper }
+    :whole(tree) => :whole(tree.view())
+    :joint(joint) => :joint(joint)
+  }
+}
+
+pub SectionView is View {
+  fn point(self) -> Point? {
+    if self is :whole(view) { view.point() } else { none }
+  }
+
+  fn height(self) -> Int {
+    match self {
+      :whole(view) => view.height()
+      :joint(joint) => joint.height
+    }
+  }
+
+  fn first(take self, chain: Chain) -> SectionView {
+    match self {
+      :whole(view) => :whole(view.first(chain))
+      :joint(joint) => if chain == :lower { joint.left.view() } else { joint.right.view() }
+    }
+  }
+
+  fn bridge(self, chain: Chain) -> Arrow {
+    match self {
+      :whole(view) => view.bridge(chain)
+      :joint(joint) => if chain == :lower { joint.lower } else { joint.upper }
+    }
+  }
+
+  spec fn tree(self) -> Tree {
+    match self {
+      :whole(view) => view.root
+      :joint(joint) => :branch(Branch {
+        left: joint.left.tree(),
+        right: joint.right.tree(),
+        split: joint.split,
+        height: joint.height,
+        lower: joint.lower,
+        upper: joint.upper,
+      })
+    }
   }
 }
 
@@ -119,7 +162,6 @@ pub spec fn is_in_range(point: Point, low: Int?, high: Int?) -> Bool {
   (if low is some(x) { x <= point.x }) and if high is some(x) { point.x <= x }
 }
 
-// The tree that a section would be if it were copied out. All that's proved of trees holds of it.
 pub spec fn Section.tree(self) -> Tree {
   match self {
     :whole(tree) => tree
@@ -131,26 +173,5 @@ pub spec fn Section.tree(self) -> Tree {
       lower: joint.lower,
       upper: joint.upper,
     })
-  }
-}
-
-pub spec fn View.tree(self) -> Tree {
-  match self {
-    :leaf(point) => :leaf(point)
-    :branch(fork) => :branch(fork.branch())
-  }
-}
-
-pub spec fn Fork.branch(self) -> Branch {
-  match self {
-    :stored(branch) => branch
-    :joint(joint) => Branch {
-      left: joint.left.tree(),
-      right: joint.right.tree(),
-      split: joint.split,
-      height: joint.height,
-      lower: joint.lower,
-      upper: joint.upper,
-    }
   }
 }

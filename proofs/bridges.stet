@@ -257,12 +257,11 @@ proof fn far_second_is_covered(
 }
 
 // If neither of two bridges hides the other, the place where their lines meet says which is safe.
-proof fn one_edge_is_kept(chain: Chain, near: Branch, split: Point, far: Branch) {
-  spec first = Tree.branch(near)
-  spec second = Tree.branch(far)
-  spec u = near.bridge(chain)
-  spec v = far.bridge(chain)
+proof fn one_edge_is_kept(chain: Chain, first: Tree, split: Point, second: Tree) {
+  spec u = top_edge(chain, first)
+  spec v = top_edge(chain, second)
 
+  require first is :branch(_), second is :branch(_)
   require first.is_sound(), second.is_sound(), are_apart(chain, first, split, second)
   require leftness(u, v.from) > 0, leftness(v, u.to) > 0
 
@@ -272,7 +271,7 @@ proof fn one_edge_is_kept(chain: Chain, near: Branch, split: Point, far: Branch)
     is_left_of(first, v)
   }
 
-  along_chain(chain, far)
+  if second is :branch(far) { along_chain(chain, far) }
   in_order(chain, u, join(u.to, v.from), v)
   if meeting_is_by(u, v, split) == (chain == :lower) {
     prove every q: Point {

@@ -56,7 +56,7 @@ proof fn covered_point_changes_nothing(grown: Tree, tree: Tree, point: Point, co
     has_edge_leaving(tree, corner)
     corner_stays(grown, tree, point, corner)
   } else if corner == point {
-    (least, greatest) = (start_of(tree, :lower), end_of(tree, :lower))
+    (least, greatest) = (start_of(tree.view(), :lower), end_of(tree.view(), :lower))
     point_past_end_is_outside(tree, least, greatest, point)
     covered_point_is_passed(grown, tree, :lower, least, point, greatest)
     covered_point_is_passed(grown, tree, :upper, greatest, point, least)
@@ -106,7 +106,7 @@ proof fn outside_point_cuts_off(
       corner_was_corner(grown, tree, point, corner)
 
       // In the new hull, the corner comes after the point's neighbors.
-      diagonal = join(start_of(grown, :lower), end_of(grown, :lower))
+      diagonal = join(start_of(grown.view(), :lower), end_of(grown.view(), :lower))
       arc_is_outside_chord(grown, diagonal, seen.left, corner, point)
       arc_is_outside_chord(grown, diagonal, point, corner, seen.right)
       arc_is_outside_chord(grown, diagonal, seen.left, corner, seen.right)

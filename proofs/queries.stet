@@ -82,7 +82,7 @@ pub proof fn has_edge_into(tree: Tree, chain: Chain, corner: Point) {
   claim tree.has_none_before(chain, corner) or (tree.has_edge_on(chain, edge) and edge.to == corner)
 
   corner_is_point(tree, chain, corner)
-  start = start_of(tree, chain)
+  start = start_of(tree.view(), chain)
   if chain.precedes(start, corner) { has_edge_before(tree, chain, start, corner, corner) }
 }
 
@@ -124,7 +124,7 @@ proof fn has_edge_out_of(tree: Tree, chain: Chain, corner: Point) {
     or (tree.has_edge_on(chain, edge) and edge.from == corner)
 
   corner_is_point(tree, chain, corner)
-  end = end_of(tree, chain)
+  end = end_of(tree.view(), chain)
   if chain.precedes(corner, end) { has_edge_after(tree, chain, corner, corner, end) }
 }
 
