@@ -5,6 +5,8 @@
 
 pub module
 
+part zoom
+
 must only panic explicitly
 must terminate
 
@@ -13,7 +15,7 @@ import ./crossing
 import ./geometry { leftness }
 import ./outline
 import ./places { Places }
-import ./tree { allows, are_distinct }
+import ./tree { Section, allows, are_distinct, section_of }
 
 pub type Point = geometry.Point
 pub type Arrow = geometry.Arrow
@@ -133,7 +135,7 @@ pub fn Hull.corners(self) -> List<Point> {
   claim never panics except ["deep recursion"]
   claim terminates
 
-  if @places.tree is some(tree) { outline.corners(tree.view()) } else { [] }
+  @whole().corners()
 }
 
 // Says whether a point is inside the hull, on its boundary or outside it.
@@ -145,7 +147,7 @@ pub fn Hull.locate(self, point: Point) -> Location {
   claim never panics except ["deep recursion"]
   claim terminates
 
-  if @places.tree is some(tree) { outline.locate(tree.view(), point) } else { :outside }
+  @whole().locate(point)
 }
 
 // The corners where the two tangents from an outside point touch the hull. Returns none if the
@@ -169,7 +171,7 @@ pub fn Hull.tangents(self, point: Point) -> Tangents? {
   claim never panics except ["deep recursion"]
   claim terminates
 
-  outline.tangents((try @places.tree).view(), point)
+  @whole().tangents(point)
 }
 
 // The corner that's farthest in a direction, such as (0, 1) for the highest. Of two that are
@@ -184,20 +186,13 @@ pub fn Hull.farthest(self, direction: Point) -> Point? fails NoDirection {
       }
     }
   } by {
-    if result is some(corner) and @position_of(key) is some(point) {
-      rightmost_is_farthest(corner, point, direction)
-    }
+    position_is_in_tree(self, key)
   }
 
   claim never panics except ["deep recursion"]
   claim terminates
 
-  if direction.x == 0 and direction.y == 0 { fail NoDirection {} }
-
-  // This is the direction turned a quarter left, without negating a number that may be the least
-  // Int.
-  heading = Arrow { from: Point { x: direction.y, y: 0 }, to: Point { x: 0, y: direction.x } }
-  outline.rightmost((try @places.tree).view(), heading)
+  @whole().farthest(direction)
 }
 
 // Where the endless line through two points enters the hull and leaves it, as it heads from the
@@ -217,8 +212,7 @@ pub fn Hull.crossing(self, from: Point, toward: Point) -> Crossing? fails NoDire
   claim never panics except ["deep recursion"]
   claim terminates
 
-  if from == toward { fail NoDirection {} }
-  crossing.find((try @places.tree).view(), Arrow { from, to: toward })
+  @whole().crossing(from, toward)
 }
 
 // The claims above are written in terms of these definitions, which are never compiled.

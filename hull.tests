@@ -270,3 +270,139 @@ fn expect_same_answers(hull: Hull<Int>, points: [Point], probe: Point, other: Po
   if probe != at(0, 0) { expect hull.farthest(probe) == model.farthest(points, probe) }
   if probe != other { expect_same_crossing(hull, points, probe, other) }
 }
+
+// Ranges of x.
+
+const least = Int.min_value()
+const greatest = Int.max_value()
+
+fn lettered() -> Hull<Text> {
+  var hull = Hull<Text>.new()
+  for (key, x, y) in [
+    ("a", 0, 0),
+    ("b", 2, 3),
+    ("c", 2, 5),
+    ("d", 4, 1),
+    ("e", 4, 4),
+    ("f", 5, 7),
+    ("g", 6, 3),
+    ("h", 6, 3),
+    ("i", 8, 12),
+    ("j", 10, 0),
+    ("k", 3, 2),
+  ] {
+    hull.insert(key, at(x, y))
+  }
+
+  hull
+}
+
+const lettered_corners = [at(0, 0), at(10, 0), at(8, 12), at(2, 5)]
+const middle_corners = [at(2, 3), at(4, 1), at(6, 3), at(5, 7), at(2, 5)]
+
+test "a range has corners of its own" {
+  hull = lettered()
+  expect hull.zoom(2, 6).corners() == middle_corners and hull.zoom(1, 7).corners() == middle_corners
+  expect hull.zoom(3, 4).corners() == [at(3, 2), at(4, 1), at(4, 4)]
+  expect hull.zoom(2, 2).corners() == [at(2, 3), at(2, 5)]
+  expect hull.zoom(6, 7).corners() == [at(6, 3)]
+  expect hull.corners() == lettered_corners
+}
+
+test "a range's farthest points, locations and tangents ignore the points outside it" {
+  hull = lettered()
+  middle = hull.zoom(2, 6)
+  expect middle.farthest(at(0, 1)) == at(5, 7) and middle.farthest(at(-1, 0)) == at(2, 3)
+  expect middle.farthest(at(-1, -1)) == at(4, 1)
+  expect middle.locate(at(4, 4)) == :inside and middle.tangents(at(4, 4)) is none
+  expect middle.locate(at(3, 2)) == :boundary and middle.locate(at(7, 3)) == :outside
+  expect middle.tangents(each(at(7, 3), at(8, 5))) == Tangents { left: at(4, 1), right: at(5, 7) }
+}
+
+test "a line crosses a range's own edges" {
+  hull = lettered()
+  level = try hull.zoom(2, 6).crossing(at(0, 6), at(1, 6))
+  expect level.entry == :edge(arrow(5, 7, 2, 5)) and level.exit == :edge(arrow(6, 3, 5, 7))
+  expect "{level.entry_point()} to {level.exit_point()}" == "(7/2, 6) to (21/4, 6)"
+  upright = try hull.zoom(2, 6).crossing(at(2, 0), at(2, 1))
+  expect upright.entry == :corner(at(2, 3)) and upright.exit == :corner(at(2, 5))
+  expect hull.zoom(2, 6).crossing(at(0, 8), at(1, 8)) is none
+}
+
+test "a range with no points answers as an empty hull does" {
+  hull = lettered()
+  (low, high) = each((7, 7), (6, 2))
+  empty = hull.zoom(low, high)
+  expect empty.corners() == [] and empty.farthest(at(0, 1)) is none
+  expect empty.crossing(at(0, 3), at(1, 3)) is none and empty.tangents(at(7, 3)) is none
+  expect empty.locate(at(7, 3)) == :outside
+  expect empty.farthest(at(0, 0)) fails NoDirection {}
+  expect empty.crossing(at(1, 1), at(1, 1)) fails NoDirection {}
+}
+
+test "a range follows the edits" {
+  var hull = lettered()
+  hull.remove("g")
+  expect hull.zoom(2, 6).corners() == middle_corners
+  expect hull.insert("h", at(7, 3)).is_empty()
+  expect hull.zoom(2, 6).corners() == [at(2, 3), at(4, 1), at(5, 7), at(2, 5)]
+}
+
+const constant_hull = lettered()
+
+test "a hull that's a constant can be asked about a range" {
+  expect constant_hull.zoom(2, 6).corners() == middle_corners
+}
+
+// A range's ends are at a cell's x, or just beside it.
+data End { cell: Cell, nudge: Nudge }
+type Nudge = Int where -1 <= it <= 1
+
+fn End.x(self, layout: Layout) -> Int { layout.place(@cell).x.saturating_add(@nudge) }
+
+test "after any edits, a range answers as a new hull of its keys does" (
+  layout: Layout,
+  cells: List<Cell>,
+  steps: List<Step>,
+  ends: (End, End),
+  probes: (Cell, Cell),
+) {
+  var hull = hull_of(cells.map(cell => layout.place(cell)))
+  for step in steps {
+    match step {
+      :insert(key, cell) => hull.insert(key, layout.place(cell))
+      :remove(key) => hull.remove(key)
+    }
+  }
+
+  (a, b) = (ends.0.x(layout), ends.1.x(layout))
+  for (low, high) in [(a, b), (b, a), (least, a), (b, greatest)] {
+    expect_same_range(hull, low, high, layout.place(probes.0), layout.place(probes.1))
+  }
+}
+
+test "every range of a ragged ring of points answers as a new hull does" {
+  var rng = random.new(each(0..4))
+  scale = each(1, 1 << 56)
+  var hull = hull_of(List.filled_by(150, _ => near_circle(edit rng, scale)))
+  for _ in 0..100 {
+    hull.insert(rng.below(150), near_circle(edit rng, scale))
+    (a, b) = (near_circle(edit rng, scale), near_circle(edit rng, scale))
+    probe = at((rng.below(240) - 120) * scale, (rng.below(240) - 120) * scale)
+    expect_same_range(hull, min(a.x, b.x), max(a.x, b.x), probe, a)
+  }
+}
+
+// A new hull shares its queries' code with a range, so this compares with the model too.
+fn expect_same_range(hull: Hull<Int>, low: Int, high: Int, probe: Point, other: Point) {
+  points = model.in_range(hull.positions.values(), low, high)
+  (zoom, fresh) = (hull.zoom(low, high), hull_of(points))
+  expect zoom.corners() == fresh.corners() and zoom.corners() == model.corners(points)
+  expect zoom.locate(probe) == fresh.locate(probe) and zoom.tangents(probe) == fresh.tangents(probe)
+  if probe != at(0, 0) { expect zoom.farthest(probe) == fresh.farthest(probe) }
+  if probe != other {
+    expect zoom.crossing(probe, other) == fresh.crossing(probe, other)
+  }
+
+  expect_same_answers(fresh, points, probe, other)
+}

@@ -38,6 +38,11 @@ pub fn corners(points: [Point]) -> List<Point> {
   }
 }
 
+// The points whose x is from `low` to `high`.
+pub fn in_range(points: [Point], low: Int, high: Int) -> List<Point> {
+  points.filter(point => low <= point.x and point.x <= high)
+}
+
 pub fn locate(points: [Point], point: Point) -> Location {
   ring = corners(points)
   if ring.has(point) { return :boundary }

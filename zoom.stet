@@ -1,0 +1,158 @@
+// Answers questions about the hull of just the points in a range of x.
+
+part of hull
+
+// The hull of some of a Hull's points. It borrows that Hull, so it can't be used after an edit.
+// Each call answers as the Hull's call of the same name would, if it had only these points.
+pub type Zoom { section: Section? }
+  claim if @section is some(section) { section.tree().is_sound() and section.tree().is_layered() }
+
+// The hull of the points whose x is from `low` to `high`, both included. Nothing is copied, so this
+// is cheap enough to call for each question.
+pub fn Hull.zoom(self, low: Int, high: Int) -> Zoom {
+  claim every point: Point {
+    result.has(point) == (low <= point.x <= high and not @keys_at(point).is_empty())
+  }
+
+  claim every key: K {
+    if @position_of(key) is some(point) { result.has(point) == (low <= point.x <= high) }
+  }
+
+  claim never panics except ["deep recursion"]
+  claim terminates
+
+  Zoom { section: if @places.tree is some(tree) { section_of(tree, low, high) } else { none } }
+}
+
+// The Hull's own queries go through this, so that they can't differ from a range's. Each query
+// below gives a whole tree its own view, which is the faster one.
+fn Hull.whole(self) -> Zoom {
+  Zoom { section: if @places.tree is some(tree) { :whole(tree) } else { none } }
+}
+
+pub fn Zoom.corners(self) -> List<Point> {
+  // Each corner is one of the points, and is listed once.
+  claim every corner in result { @has(corner) }
+  claim are_distinct(result)
+
+  // Every point is to the left of each edge, or on it, and never in line beyond its ends.
+  claim every point: Point {
+    if @has(point) {
+      result.size > 0
+        and result[0] <= point
+        and every i in 0..result.size { allows(point, outline.edge_from(result, i)) }
+    }
+  }
+
+  claim geometry.is_in_order(result)
+  claim every point: Point {
+    result.has(point) == (@section is some(section) and section.tree().is_corner(point))
+  }
+
+  claim never panics except ["deep recursion"]
+  claim terminates
+
+  match @section {
+    none => []
+    some(:whole(tree)) => outline.corners(tree.view())
+    some(section) => outline.corners(section.view())
+  }
+}
+
+pub fn Zoom.locate(self, point: Point) -> Location {
+  claim if @corners() returns ring {
+    (result != :outside) == is_within(point, ring) and (result == :inside) == is_inside(point, ring)
+  }
+
+  claim never panics except ["deep recursion"]
+  claim terminates
+
+  match @section {
+    none => :outside
+    some(:whole(tree)) => outline.locate(tree.view(), point)
+    some(section) => outline.locate(section.view(), point)
+  }
+}
+
+pub fn Zoom.tangents(self, point: Point) -> Tangents? {
+  claim if @corners() returns ring {
+    (result is none) == (ring.is_empty() or is_within(point, ring))
+      and if result is some(seen) { ring.has(seen.left) and ring.has(seen.right) }
+  }
+
+  claim every position: Point {
+    if result is some(seen) and @has(position) {
+      allows(position, Arrow { from: seen.left, to: point })
+        and allows(position, Arrow { from: point, to: seen.right })
+    }
+  }
+
+  claim never panics except ["deep recursion"]
+  claim terminates
+
+  match try @section {
+    :whole(tree) => outline.tangents(tree.view(), point)
+    section => outline.tangents(section.view(), point)
+  }
+}
+
+pub fn Zoom.farthest(self, direction: Point) -> Point? fails NoDirection {
+  claim fails == (direction == Point { x: 0, y: 0 })
+  claim if succeeds and result is some(corner) and @corners() returns ring { ring.has(corner) }
+  claim if succeeds {
+    every point: Point {
+      if @has(point) {
+        result is some(corner) and is_as_far(corner, point, direction)
+      }
+    }
+  } by {
+    if result is some(corner) { rightmost_is_farthest(corner, point, direction) }
+  }
+
+  claim never panics except ["deep recursion"]
+  claim terminates
+
+  if direction.x == 0 and direction.y == 0 { fail NoDirection {} }
+
+  // This is the direction turned a quarter left, without negating a number that may be the least
+  // Int.
+  heading = Arrow { from: Point { x: direction.y, y: 0 }, to: Point { x: 0, y: direction.x } }
+  match try @section {
+    :whole(tree) => outline.rightmost(tree.view(), heading)
+    section => outline.rightmost(section.view(), heading)
+  }
+}
+
+pub fn Zoom.crossing(self, from: Point, toward: Point) -> Crossing? fails NoDirection {
+  spec line = Arrow { from, to: toward }
+  spec backward = Arrow { from: toward, to: from }
+  claim fails == (from == toward)
+  claim if succeeds and result is some(found) { found.given_line() == line }
+  claim if succeeds and result is some(found) and @corners() returns ring {
+    leaves_at(found.exit, line, ring) and leaves_at(found.entry, backward, ring)
+  }
+
+  claim if succeeds and result is none { @is_all_left_of(line) or @is_all_left_of(backward) }
+
+  claim never panics except ["deep recursion"]
+  claim terminates
+
+  if from == toward { fail NoDirection {} }
+  match try @section {
+    :whole(tree) => crossing.find(tree.view(), Arrow { from, to: toward })
+    section => crossing.find(section.view(), Arrow { from, to: toward })
+  }
+}
+
+// The claims above are written in terms of these definitions, which are never compiled.
+
+// Whether this is one of the points that the hull is of.
+pub spec fn Zoom.has(self, point: Point) -> Bool {
+  @section is some(section) and section.tree().has(point)
+}
+
+spec fn Zoom.is_all_left_of(self, line: Arrow) -> Bool {
+  every point: Point {
+    if @has(point) { leftness(line, point) > 0 }
+  }
+}
