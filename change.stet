@@ -2,7 +2,7 @@
 
 part proofs/order
 
-import ./geometry { Arrow, Point, is_in_order, is_listed_before, is_listed_by, leftness }
+import ./geometry { Arrow, Point, is_in_order, is_listed_before, is_listed_by, is_rising, leftness }
 import ./tree { are_distinct }
 
 // `exposed` has the points that have become corners, and `hidden` those that no longer are, whether

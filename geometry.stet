@@ -57,6 +57,12 @@ pub spec fn is_listed_by(diagonal: Arrow, ring: [Point]) -> Bool {
     }
 }
 
+pub spec fn is_rising(points: [Point]) -> Bool {
+  every j in 0..points.size {
+    every i in 0..j { points[i] < points[j] }
+  }
+}
+
 pub spec fn sign_of(n: Int) -> Int {
   if n > 0 { 1 } else if n < 0 { -1 } else { 0 }
 }

@@ -111,6 +111,25 @@ pub fn Hull.keys_at(self, point: Point) -> List<K> {
   if @places.keys.get(point) is some(keys) { keys.keys() } else { [] }
 }
 
+// The keys whose x is from `low` to `high`, both included, each with its position. They're in order
+// of x and then y, and those that share a position are in no particular order.
+pub fn Hull.keys_between(self, low: Int, high: Int) -> List<(K, Point)> {
+  claim every key: K {
+    every point: Point {
+      result.has((key, point)) == (@position_of(key) == point and low <= point.x <= high)
+    }
+  }
+
+  claim every j in 0..result.size {
+    every i in 0..j { result[i].1 <= result[j].1 and result[i].0 != result[j].0 }
+  }
+
+  claim never panics except ["deep recursion"]
+  claim terminates
+
+  @places.keys_between(low, high)
+}
+
 // The corners, counterclockwise from the leftmost, or the lower of the two leftmost. If all the
 // points are in line, these are just the ends.
 pub fn Hull.corners(self) -> List<Point> {

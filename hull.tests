@@ -335,9 +335,15 @@ test "a range with no points answers as an empty hull does" {
   empty = hull.zoom(low, high)
   expect empty.corners() == [] and empty.farthest(at(0, 1)) is none
   expect empty.crossing(at(0, 3), at(1, 3)) is none and empty.tangents(at(7, 3)) is none
-  expect empty.locate(at(7, 3)) == :outside
+  expect empty.locate(at(7, 3)) == :outside and hull.keys_between(low, high) == []
   expect empty.farthest(at(0, 0)) fails NoDirection {}
   expect empty.crossing(at(1, 1), at(1, 1)) fails NoDirection {}
+}
+
+test "a range lists its keys in order of x and then y" {
+  listed = lettered().keys_between(4, 6)
+  expect listed[..3] == [("d", at(4, 1)), ("e", at(4, 4)), ("f", at(5, 7))]
+  expect listed[3..].sorted() == [("g", at(6, 3)), ("h", at(6, 3))]
 }
 
 test "a range follows the edits" {
@@ -405,4 +411,9 @@ fn expect_same_range(hull: Hull<Int>, low: Int, high: Int, probe: Point, other: 
   }
 
   expect_same_answers(fresh, points, probe, other)
+
+  listed = hull.keys_between(low, high)
+  expect listed.map(((_, point)) => point) == points.sorted()
+  expect listed.sorted()
+    == hull.positions.map((key, point) => (key, point)).filter(it => points.has(it.1)).sorted()
 }

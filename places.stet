@@ -39,6 +39,34 @@ spec fn is_report<K: Key + Copy + Owned>(
   }
 }
 
+pub fn Places.keys_between(self, low: Int, high: Int) -> List<(K, Point)> {
+  claim every key: K {
+    every point: Point {
+      result.has((key, point)) == (@has(point, key) and low <= point.x <= high)
+    }
+  }
+
+  claim is_listing(result)
+
+  tree = @tree else return []
+  points = tree.points_between(low, high)
+  var listed = List<(K, Point)>()
+  for point in points {
+    // The claims rule this panic out, as they do the one in `vacate`.
+    keys = @keys.get(point) else panic("a point in the tree has keys")
+    for key in keys { listed.push((key, point)) }
+  }
+
+  listed
+}
+
+// Whether the points are in order, and no key is listed twice with the same one.
+pub spec fn is_listing<K: Key + Copy + Owned>(listed: [(K, Point)]) -> Bool {
+  every j in 0..listed.size {
+    every i in 0..j { listed[i].1 <= listed[j].1 and listed[i] != listed[j] }
+  }
+}
+
 pub fn Places.occupy(edit self, point: Point, key: K) -> Change {
   claim is_report(result, old self, self)
   claim every place: Point {

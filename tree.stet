@@ -6,7 +6,7 @@
 
 part view, proofs/bridges, proofs/chains, proofs/edges, proofs/heights
 
-import ./geometry { Arrow, Point, cross, leftness, meet_by, meeting_is_by }
+import ./geometry { Arrow, Point, cross, is_rising, leftness, meet_by, meeting_is_by }
 
 // A hull's boundary runs counterclockwise: along the lower chain from its least point to its
 // greatest, and back along the upper chain. Each is the other turned by half a circle, so the same
@@ -111,6 +111,43 @@ pub fn Tree.remove(edit self, point: Point) {
   if branch.lower.has_end(point) { branch.repair(:lower) }
   if branch.upper.has_end(point) { branch.repair(:upper) }
   @rebalance()
+}
+
+// The points whose x is from `low` to `high`, in order.
+pub fn Tree.points_between(self, low: Int, high: Int) -> List<Point> {
+  proved require @is_sound()
+  claim every point: Point {
+    result.has(point) == (@has(point) and low <= point.x <= high)
+  }
+
+  claim is_rising(result)
+
+  var found = List<Point>()
+  @push_between(low, high, edit found)
+  found
+}
+
+fn Tree.push_between(self, low: Int, high: Int, edit found: List<Point>) {
+  proved require @is_sound() and is_rising(found)
+  proved require every point: Point {
+    if @has(point) {
+      every earlier in found { earlier < point }
+    }
+  }
+
+  claim every point: Point {
+    found.has(point) == ((old found).has(point) or (@has(point) and low <= point.x <= high))
+  }
+
+  claim is_rising(found)
+
+  match self {
+    :leaf(point) => if low <= point.x <= high { found.push(point) }
+    :branch(branch) => {
+      if low <= branch.split.x { branch.left.push_between(low, high, edit found) }
+      if branch.split.x <= high { branch.right.push_between(low, high, edit found) }
+    }
+  }
 }
 
 fn joined(take left: Tree, split: Point, take right: Tree) -> Tree {

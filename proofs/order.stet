@@ -20,12 +20,6 @@ proof fn order_is_unique(a: [Point], b: [Point]) {
   }
 }
 
-spec fn is_rising(points: [Point]) -> Bool {
-  every j in 0..points.size {
-    every i in 0..j { points[i] < points[j] }
-  }
-}
-
 proof fn filter_is_rising(points: [Point], keep: fn(Point) -> Bool) {
   require is_rising(points)
   claim is_rising(points.filter(keep))
