@@ -33,6 +33,9 @@ NoDirection is Shown {
   fn text(self) -> Text { "a direction or a line can't have a length of zero" }
 }
 
+// The keys that were removed, as `keys_between` listed them, and the net effect on the corners.
+pub data Removal<K: Key + Copy + Owned> { keys: List<(K, Point)>, change: Change }
+
 // Points under keys of type K. A key has one position, and a position may have many keys.
 pub type Hull<K: Key + Copy + Owned> { positions: Map<K, Point>, places: Places<K> }
   claim every key: K {
@@ -95,6 +98,31 @@ pub fn Hull.remove(edit self, key: K) -> ignorable Change? {
 
   point = try @positions.swap_remove(key)
   @places.vacate(point, key)
+}
+
+// Removes the keys whose x is from `low` to `high`, both included.
+pub fn Hull.remove_between(edit self, low: Int, high: Int) -> ignorable Removal<K> {
+  claim if (old self).keys_between(low, high) returns listed { result.keys == listed }
+  claim @size() == (old self).size() - result.keys.size
+  claim every key: K {
+    if (old self).position_of(key) is some(point) and low <= point.x <= high {
+      @position_of(key) is none
+    } else {
+      @position_of(key) == (old self).position_of(key)
+    }
+  }
+
+  claim if (old self).corners() returns before and @corners() returns after {
+    result.change.leads(before, after)
+  }
+
+  claim never panics except ["deep recursion"]
+  claim terminates
+
+  keys = @keys_between(low, high)
+  change = @places.vacate_all(keys)
+  for (key, _) in keys { @positions.swap_remove(key) }
+  Removal { keys, change }
 }
 
 // The number of keys.

@@ -52,7 +52,7 @@ fn expect_exact(change: Change, before: List<Point>, after: List<Point>) {
 }
 
 type Name = Int where 0 <= it < 12
-type Step = insert(Name, Cell) | remove(Name)
+type Step = insert(Name, Cell) | remove(Name) | remove_between(End, End)
 
 test "after any edits, the hull equals one built from scratch" (layout: Layout, steps: List<Step>) {
   var hull = Hull<Int>.new(), positions = Map<Int, Point>()
@@ -67,6 +67,14 @@ test "after any edits, the hull equals one built from scratch" (layout: Layout, 
         report = hull.remove(key)
         expect (report is none) == (positions.swap_remove(key) is none)
         report else Change {}
+      }
+      :remove_between(from, to) => {
+        (low, high) = (from.x(layout), to.x(layout))
+        listed = hull.keys_between(low, high)
+        removal = hull.remove_between(low, high)
+        expect removal.keys == listed
+        positions.retain((_, point) => point.x < low or high < point.x)
+        removal.change
       }
     }
 
@@ -130,6 +138,7 @@ test "several edits' changes add up to one" (layout: Layout, cells: List<Cell>, 
     total = total.followed_by(match step {
       :insert(key, cell) => hull.insert(key, layout.place(cell))
       :remove(key) => hull.remove(key) else Change {}
+      :remove_between(from, to) => hull.remove_between(from.x(layout), to.x(layout)).change
     })
   }
 
@@ -354,6 +363,74 @@ test "a range follows the edits" {
   expect hull.zoom(2, 6).corners() == [at(2, 3), at(4, 1), at(5, 7), at(2, 5)]
 }
 
+test "removing a range with no points does nothing" {
+  var hull = lettered()
+  (low, high) = each((7, 7), (6, 2))
+  expect hull.remove_between(low, high) == Removal { keys: [], change: Change {} }
+  expect hull.size() == 11
+}
+
+test "expiring a range reports no point that was a corner only partway through" {
+  var hull = lettered(), drawn = hull.corners()
+  expiry = hull.remove_between(least, 3)
+  expect expiry.keys == [("a", at(0, 0)), ("b", at(2, 3)), ("c", at(2, 5)), ("k", at(3, 2))]
+  expect expiry.change.exposed.sorted() == [at(4, 1), at(4, 4), at(5, 7)]
+  expect expiry.change.hidden.sorted() == [at(0, 0), at(2, 5)]
+  expiry.change.apply(edit drawn)
+  expect drawn == [at(4, 1), at(10, 0), at(8, 12), at(5, 7), at(4, 4)] and drawn == hull.corners()
+  expect hull.size() == 7 and hull.position_of("b") is none
+
+  inner = hull.remove_between(6, 6)
+  expect inner.keys.sorted() == [("g", at(6, 3)), ("h", at(6, 3))] and inner.change.is_empty()
+}
+
+test "the middle may be removed, and then everything, and a key used again" {
+  var hull = lettered()
+  middle = hull.remove_between(6, 8)
+  expect middle.keys[..2].sorted() == [("g", at(6, 3)), ("h", at(6, 3))]
+  expect middle.keys[2..] == [("i", at(8, 12))]
+  expect middle.change == Change { exposed: [at(5, 7)], hidden: [at(8, 12)] }
+
+  rest = hull.remove_between(least, greatest)
+  expect rest.keys.map(((key, _)) => key) == ["a", "b", "c", "k", "d", "e", "f", "j"]
+  expect rest.change.exposed == []
+  expect rest.change.hidden.sorted() == [at(0, 0), at(2, 5), at(5, 7), at(10, 0)]
+  expect hull.insert("i", at(1, 1)) == Change { exposed: [at(1, 1)] } and hull.size() == 1
+}
+
+test "a range may reach the ends of Int's range" {
+  var hull = Hull<Text>.new()
+  hull.insert("p", at(least, least))
+  hull.insert("q", at(least, greatest))
+  hull.insert("r", at(0, 0))
+  hull.insert("s", at(greatest, greatest))
+  hull.insert("t", at(greatest, least))
+  expect hull.zoom(least + 1, greatest).corners()
+    == [at(0, 0), at(greatest, least), at(greatest, greatest)]
+
+  removal = hull.remove_between(greatest, greatest)
+  expect removal.keys == [("t", at(greatest, least)), ("s", at(greatest, greatest))]
+  expect removal.change.exposed == [at(0, 0)]
+  expect removal.change.hidden.sorted() == [at(greatest, least), at(greatest, greatest)]
+  expect hull.corners() == [at(least, least), at(0, 0), at(least, greatest)]
+}
+
+test "ranges are removed exactly from a ragged ring of points" {
+  var rng = random.new(each(0..4))
+  scale = each(1, 1 << 56)
+  var points = List.filled_by(200, _ => near_circle(edit rng, scale)), hull = hull_of(points)
+  while points.min() is some(first) {
+    before = hull.corners()
+    low = if rng.below(2) == 0 { first.x } else { points[rng.below(points.size)].x }
+    high = low.saturating_add(rng.below(20) * scale)
+    removal = hull.remove_between(low, high)
+    expect removal.keys.map(((_, point)) => point) == model.in_range(points, low, high).sorted()
+    points.retain(point => point.x < low or high < point.x)
+    expect hull.size() == points.size
+    expect_exact(removal.change, before, model.corners(points))
+  }
+}
+
 const constant_hull = lettered()
 
 test "a hull that's a constant can be asked about a range" {
@@ -378,6 +455,7 @@ test "after any edits, a range answers as a new hull of its keys does" (
     match step {
       :insert(key, cell) => hull.insert(key, layout.place(cell))
       :remove(key) => hull.remove(key)
+      :remove_between(from, to) => hull.remove_between(from.x(layout), to.x(layout))
     }
   }
 

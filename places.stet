@@ -90,6 +90,12 @@ pub fn Places.occupy(edit self, point: Point, key: K) -> Change {
 pub fn Places.vacate(edit self, point: Point, key: K) -> Change {
   proved require @has(point, key)
   claim is_report(result, old self, self)
+  claim every corner in result.hidden { not @keys.has(corner) }
+  claim every corner in result.exposed { @keys.has(corner) }
+  claim every place: Point {
+    if @keys.has(place) { (old @keys).has(place) }
+  }
+
   claim every place: Point {
     every other: K {
       @has(place, other) == ((old self).has(place, other) and (place != point or other != key))
@@ -108,6 +114,53 @@ pub fn Places.vacate(edit self, point: Point, key: K) -> Change {
   // A removal exposes just what putting the point back would hide.
   exposed = corners_hidden_by(@tree, point) else return Change {}
   Change { exposed, hidden: [point] }
+}
+
+// Vacates each of these, and reports the net effect.
+pub fn Places.vacate_all(edit self, listed: [(K, Point)]) -> Change {
+  proved require is_listing(listed) and every entry in listed { @has(entry.1, entry.0) }
+  claim is_report(result, old self, self)
+  claim every place: Point {
+    every key: K {
+      @has(place, key) == ((old self).has(place, key) and not listed.has((key, place)))
+    }
+  }
+
+  // A removal hides no corner but the one that it takes away. So a point is exposed once at most,
+  // and only hidden after that, and the changes can be added up at the end. Doing it as they came
+  // would take quadratic time.
+  var exposed = List<Point>(), hidden = List<Point>()
+  for done, (key, point) in listed {
+    invariant every place: Point {
+      every other: K {
+        @has(place, other)
+          == ((old self).has(place, other) and not listed[..done].has((other, place)))
+      }
+    }
+
+    invariant is_tally(exposed, hidden, old self, self)
+
+    change = @vacate(point, key)
+    exposed.extend(change.exposed)
+    hidden.extend(change.hidden)
+  }
+
+  Change { exposed }.followed_by(Change { hidden })
+}
+
+// Whether these are all the corners that some removals exposed, and all that they took away.
+spec fn is_tally<K: Key + Copy + Owned>(
+  exposed: [Point],
+  hidden: [Point],
+  before: Places<K>,
+  after: Places<K>,
+) -> Bool {
+  are_distinct(exposed) and are_distinct(hidden) and every point: Point {
+    not (before.is_corner(point) and exposed.has(point))
+      and (before.is_corner(point) or exposed.has(point))
+        == (after.is_corner(point) or hidden.has(point))
+      and not (hidden.has(point) and after.keys.has(point))
+  }
 }
 
 // Returns none if the point wouldn't be a corner.

@@ -19,6 +19,14 @@ pub fn removal_is_reported(edit hull: Hull<Int>, key: Int) -> Bool {
   corners == hull.corners()
 }
 
+pub fn range_removal_is_reported(edit hull: Hull<Int>, low: Int, high: Int) -> Bool {
+  claim result
+
+  var corners = hull.corners()
+  hull.remove_between(low, high).change.apply(edit corners)
+  corners == hull.corners()
+}
+
 // Any number of edits may be added up, and applied as one. An edit with no point is a removal.
 pub fn edits_add_up(edit hull: Hull<Int>, edits: [(Int, Point?)]) -> Bool {
   claim result
