@@ -5,14 +5,27 @@ import random
 
 const count = 1_000_000
 
-// Runs a job `count` times, and prints how long each took. The job's numbers are added up and
+// Runs a job many times, and prints how long each took. The job's numbers are added up and
 // printed, so that its work can't be optimized away.
-fn time<E>(label: Str, job: fn(Int) -> Int fails E) fails E {
+fn time<E>(label: Str, job: fn(Int) -> Int fails E, runs: Int = count) fails E {
   start = Clock.monotonic()
   var total = 0
-  for n in 0..count { total += job(n) }
-  nanoseconds = (Clock.monotonic() - start).micros() * 1000 / count
-  Console.print("  {label.pad_end(10)}{"{nanoseconds}".pad_start(7)} ns   (total {total})")
+  for n in 0..runs { total += job(n) }
+  nanoseconds = (Clock.monotonic() - start).micros() * 1000 / runs
+  Console.print("  {label.pad_end(10)}{"{nanoseconds}".pad_start(10)} ns   (total {total})")
+}
+
+fn time_ranges(take shape: Hull<Int>, points: [Point]) {
+  xs = points.map(point => point.x).sorted()
+  time("zoom", n => {
+    zoom = shape.zoom(xs[n * 7919 % (count / 2)], xs[count - 1 - n * 104_729 % (count / 2)])
+    Int(zoom.crossing(points[n], Point { x: 0, y: -1 }) is not none)
+  }, runs: 10_000)
+
+  // These two take a twentieth of the points at a time.
+  part = count / 20
+  time("list", n => shape.keys_between(xs[n * part], xs[n * part + part - 1]).size, runs: 20)
+  time("expire", n => shape.remove_between(xs[0], xs[n * part + part - 1]).keys.size, runs: 20)
 }
 
 fn run(title: Str, points: [Point]) {
@@ -27,6 +40,7 @@ fn run(title: Str, points: [Point]) {
   )
   time("tangents", n => Int(shape.tangents(Point { x: points[n].x, y: -1 }) is not none))
   time("crossing", n => Int(shape.crossing(points[n], Point { x: 0, y: -1 }) is not none))
+  time_ranges(shape, points)
   time("remove", n => shape.remove(n)?.exposed.size else 0)
 }
 

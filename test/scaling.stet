@@ -34,7 +34,17 @@ fn Shape.place(self, key: Int, count: Int) -> Point {
 
 fn on_parabola(n: Int) -> Point { Point { x: n, y: n * n } }
 
-type Call = corners | locate | tangents | farthest | crossing | look_up | reinsert | short_move
+type Call =
+  | corners
+  | locate
+  | tangents
+  | farthest
+  | crossing
+  | look_up
+  | reinsert
+  | short_move
+  | zoom
+  | expire
 
 // Returns whether the answer was the expected one, so that the work can't be optimized away.
 fn Call.run(self, edit points: Hull<Int>, shape: Shape, turn: Int) -> Bool {
@@ -54,6 +64,25 @@ fn Call.run(self, edit points: Hull<Int>, shape: Shape, turn: Int) -> Bool {
       there = points.insert(0, Point { x: corner.x, y: corner.y - 1 })
       back = points.insert(0, corner)
       there.hidden == [corner] and back.exposed == [corner]
+    }
+
+    // The range has half of the points, on average.
+    :zoom => {
+      right = points.zoom(point.x, count * 2)
+      right.locate(point) != :outside
+        and right.tangents(outside) is not none
+        and (right.farthest(outside) catch _ { none }) is not none
+        and (right.crossing(outside, point) catch _ { none }) is not none
+        and right.corners().size > 0
+    }
+
+    // This lists and removes a range that has one key, or a few.
+    :expire => {
+      x = if shape == :pile { corner.x } else { point.x }
+      listed = points.keys_between(x, x)
+      removal = points.remove_between(x, x)
+      for (removed, place) in removal.keys { points.insert(removed, place) }
+      listed.size > 0 and removal.keys == listed
     }
   }
 }
