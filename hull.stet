@@ -121,8 +121,35 @@ pub fn Hull.remove_between(edit self, low: Int, high: Int) -> ignorable Removal<
 
   keys = @keys_between(low, high)
   change = @places.vacate_all(keys)
-  for (key, _) in keys { @positions.swap_remove(key) }
+  forget(edit @positions, keys)
   Removal { keys, change }
+}
+
+fn forget<K: Key + Copy + Owned>(edit positions: Map<K, Point>, listed: [(K, Point)]) {
+  proved require every entry in listed { positions.has(entry.0) }
+  proved require every j in 0..listed.size {
+    every i in 0..j { listed[i].0 != listed[j].0 }
+  }
+
+  claim positions.size == (old positions).size - listed.size
+  claim every key: K {
+    positions.get(key)
+      == if any entry in listed { entry.0 == key } { none } else { (old positions).get(key) }
+  }
+
+  for done, (key, _) in listed {
+    invariant positions.size == (old positions).size - done
+    invariant every other: K {
+      positions.get(other)
+        == if any entry in listed[..done] { entry.0 == other } {
+          none
+        } else {
+          (old positions).get(other)
+        }
+    }
+
+    positions.swap_remove(key)
+  }
 }
 
 // The number of keys.
@@ -155,7 +182,12 @@ pub fn Hull.keys_between(self, low: Int, high: Int) -> List<(K, Point)> {
   claim never panics except ["deep recursion"]
   claim terminates
 
-  @places.keys_between(low, high)
+  listed = @places.keys_between(low, high)
+  prove every entry in listed { @position_of(entry.0) == entry.1 } by {
+    prove listed.has((entry.0, entry.1))
+  }
+
+  listed
 }
 
 // The corners, counterclockwise from the leftmost, or the lower of the two leftmost. If all the

@@ -51,13 +51,31 @@ pub fn Places.keys_between(self, low: Int, high: Int) -> List<(K, Point)> {
   tree = @tree else return []
   points = tree.points_between(low, high)
   var listed = List<(K, Point)>()
-  for point in points {
+  for done, point in points {
+    invariant is_listing(listed)
+    invariant every entry in listed { @has(entry.1, entry.0) and points[..done].has(entry.1) }
+    invariant every place in points[..done] {
+      every key: K {
+        if @has(place, key) { listed.has((key, place)) }
+      }
+    }
+
     // The claims rule this panic out, as they do the one in `vacate`.
     keys = @keys.get(point) else panic("a point in the tree has keys")
-    for key in keys { listed.push((key, point)) }
+    spec earlier = listed
+    prove every entry in earlier { entry.1 < point }
+    listed.extend(paired(keys, point))
   }
 
   listed
+}
+
+fn paired<K: Key + Copy + Owned>(keys: Set<K>, point: Point) -> List<(K, Point)> {
+  claim every entry in result { keys.has(entry.0) and entry.1 == point }
+  claim every key in keys { result.has((key, point)) }
+  claim is_listing(result)
+
+  keys.map(key => (key, point))
 }
 
 // Whether the points are in order, and no key is listed twice with the same one.
@@ -143,6 +161,11 @@ pub fn Places.vacate_all(edit self, listed: [(K, Point)]) -> Change {
     change = @vacate(point, key)
     exposed.extend(change.exposed)
     hidden.extend(change.hidden)
+  }
+
+  proof if @tree is some(tree) { outline.corners_are_points(tree) }
+  prove every point: Point {
+    if @is_corner(point) { @keys.has(point) }
   }
 
   Change { exposed }.followed_by(Change { hidden })
