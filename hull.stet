@@ -5,7 +5,7 @@
 
 pub module
 
-part zoom
+part zoom, proofs/zooms
 
 must only panic explicitly
 must terminate
@@ -15,7 +15,7 @@ import ./crossing
 import ./geometry { leftness }
 import ./outline
 import ./places { Places }
-import ./tree { Section, allows, are_distinct, section_of }
+import ./tree { Section, Tree, allows, are_distinct, join, section_of }
 
 pub type Point = geometry.Point
 pub type Arrow = geometry.Arrow

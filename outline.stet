@@ -358,7 +358,8 @@ fn start_of(view: any View, chain: Chain) -> Point {
 }
 
 pub fn end_of(view: any View, chain: Chain) -> Point {
-  claim result == start_of(view, chain.opposite())
+  spec tree = view.tree()
+  claim if tree.is_sound() { tree.has(result) and tree.has_none_after(chain, result) }
 
   start_of(view, chain.opposite())
 }
@@ -371,21 +372,16 @@ fn push_corners(view: any View, chain: Chain, start: Point, end: Point, edit fou
   proved require tree.is_sound() and tree.has_corner(chain, start) and tree.has_corner(chain, end)
   proved require not chain.precedes(end, start)
   decreases tree.depth()
-  spec is_fresh = are_distinct(old found)
-    and every point in old found { not is_passed(tree, chain, start, end, point) }
+  spec is_fresh = are_distinct(old found) and has_none_of(old found, tree, chain, start, end)
   claim (old found).is_prefix_of(found)
-  claim if (old found).last() == start {
-    found.last() == end and every i in (old found).size..found.size {
-      is_step(tree, chain, start, end, Arrow { from: found[i - 1], to: found[i] })
-    }
-  }
+  claim if start != end { found.last() == end }
+  claim if start == end { found == old found }
+  claim if (old found).last() == start { is_walk(tree, chain, start, end, found, (old found).size) }
 
   claim every point: Point {
     found.has(point) == ((old found).has(point) or is_passed(tree, chain, start, end, point))
   }
 
-  claim if start != end { found.last() == end }
-  claim if start == end { found == old found }
   claim if is_fresh { are_distinct(found) }
   claim terminates
 
@@ -399,16 +395,21 @@ fn push_corners(view: any View, chain: Chain, start: Point, end: Point, edit fou
   } else if not chain.precedes(bridge.from, end) {
     push_corners(view.first(chain), chain, start, end, edit found)
   } else {
+    // The lemmas here spare importers a long search.
+    spec first = view.first(chain).tree()
+    spec second = view.second(chain).tree()
+    proof passed_is_spliced(tree, chain, first, bridge, second, start, end)
     push_corners(view.first(chain), chain, start, bridge.from, edit found)
     prove if is_fresh { are_distinct(found) and not found.has(bridge.to) }
+    spec before = found
     found.push(bridge.to)
-    prove if is_fresh {
-      are_distinct(found) and every point in found {
-        not is_passed(view.second(chain).tree(), chain, bridge.to, end, point)
-      }
-    }
-
+    proof push_adds_one(before, bridge.to, found)
+    prove if is_fresh { has_none_of(found, second, chain, bridge.to, end) }
     push_corners(view.second(chain), chain, bridge.to, end, edit found)
+
+    proof if (old found).last() == start and tree is :branch(branch) {
+      walks_are_spliced(branch, chain, start, end, before, found, (old found).size)
+    }
   }
 }
 
@@ -420,9 +421,29 @@ spec fn is_step(tree: Tree, chain: Chain, start: Point, end: Point, edge: Arrow)
     and not chain.precedes(end, edge.to)
 }
 
+// Whether each point from `index` on is such a step from the one before.
+spec fn is_walk(
+  tree: Tree,
+  chain: Chain,
+  start: Point,
+  end: Point,
+  points: [Point],
+  index: Int,
+) -> Bool {
+  index > 0 and every i in index..points.size {
+    is_step(tree, chain, start, end, Arrow { from: points[i - 1], to: points[i] })
+  }
+}
+
 // Whether a point is a corner of the chain, after `start` and no later than `end`.
 spec fn is_passed(tree: Tree, chain: Chain, start: Point, end: Point, point: Point) -> Bool {
   tree.has_corner(chain, point) and chain.precedes(start, point) and not chain.precedes(end, point)
+}
+
+spec fn has_none_of(points: [Point], tree: Tree, chain: Chain, start: Point, end: Point) -> Bool {
+  every point: Point {
+    not (points.has(point) and is_passed(tree, chain, start, end, point))
+  }
 }
 
 // The edge that leaves a polygon's corner.

@@ -1,7 +1,7 @@
 // The rules that take several calls to state. Each function makes the real calls, and is proved to
 // return true for every hull and every edit.
 
-import ./hull { Change, Hull, Point }
+import ./hull { Change, Hull, Point, answers_as_fresh, is_hull_of_range }
 
 pub fn insert_is_reported(edit hull: Hull<Int>, key: Int, point: Point) -> Bool {
   claim result
@@ -47,4 +47,27 @@ pub fn edits_add_up(edit hull: Hull<Int>, edits: [(Int, Point?)]) -> Bool {
 
   total.apply(edit corners)
   corners == latest
+}
+
+// A range answers every question as any hull does that has just that range's keys.
+pub fn range_is_like_a_new_hull(
+  hull: Hull<Int>,
+  low: Int,
+  high: Int,
+  fresh: Hull<Int>,
+  point: Point,
+  other: Point,
+) -> Bool {
+  claim if is_hull_of_range(fresh, hull, low, high) { succeeds and result }
+
+  proof if is_hull_of_range(fresh, hull, low, high) {
+    answers_as_fresh(hull, low, high, fresh, point, other)
+  }
+
+  zoom = hull.zoom(low, high)
+  zoom.corners() == fresh.corners()
+    and zoom.locate(point) == fresh.locate(point)
+    and zoom.tangents(point) == fresh.tangents(point)
+    and (point == Point { x: 0, y: 0 } or zoom.farthest(point) == fresh.farthest(point))
+    and (point == other or zoom.crossing(point, other) == fresh.crossing(point, other))
 }

@@ -66,9 +66,11 @@ pub trait View: Copy {
   // The child whose points the chain reaches first.
   first(take self, chain: Chain) -> Self
     proved require @tree() is :branch(_)
+    claim (old self).tree() is :branch(branch) and result.tree() == branch.first(chain)
 
   bridge(self, chain: Chain) -> Arrow
     proved require @tree() is :branch(_)
+    claim @tree() is :branch(branch) and result == branch.bridge(chain)
 
   // The tree that this would be if it were copied out. All that's proved of trees holds of it.
   spec tree(self) -> Tree
@@ -76,6 +78,7 @@ pub trait View: Copy {
 
 pub fn View.second(take self, chain: Chain) -> Self {
   proved require @tree() is :branch(_)
+  claim (old self).tree() is :branch(branch) and result.tree() == branch.second(chain)
 
   @first(chain.opposite())
 }

@@ -24,6 +24,29 @@ proof fn has_edge_leaving(tree: Tree, corner: Point) {
   if tree.has_corner(:upper, corner) { has_edge_out_of(tree, :upper, corner) }
 }
 
+// Which points are corners doesn't depend on a tree's shape.
+pub proof fn corner_is_shared(tree: Tree, other: Tree, corner: Point) {
+  require tree.is_sound(),
+    other.is_sound(),
+    every point: Point { tree.has(point) == other.has(point) }
+  claim if tree.is_corner(corner) { other.is_corner(corner) }
+
+  if tree.is_corner(corner) {
+    has_edge_leaving(tree, corner)
+    edge_leaves_corner(other, edge_leaving(tree, corner))
+  }
+}
+
+pub proof fn corner_is_not_on_edge(tree: Tree, edge: Arrow, corner: Point) {
+  require tree.is_sound(), tree.has_edge(edge), tree.is_corner(corner), edge.from != edge.to
+  claim edge.has_end(corner) or leftness(edge, corner) > 0
+
+  edge_leaves_corner(tree, edge)
+  corners_are_points(tree)
+  diagonal = join(start_of(tree.view(), :lower), end_of(tree.view(), :lower))
+  arc_is_outside_chord(tree, diagonal, edge.from, corner, edge.to)
+}
+
 // A new point makes no other point a corner.
 proof fn corner_was_corner(grown: Tree, tree: Tree, point: Point, corner: Point) {
   require tree.is_sound(), is_grown(grown, tree, point), grown.is_corner(corner), corner != point

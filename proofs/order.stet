@@ -2,7 +2,7 @@
 
 part of change
 
-proof fn order_is_unique(a: [Point], b: [Point]) {
+pub proof fn order_is_unique(a: [Point], b: [Point]) {
   claim if is_in_order(a)
       and is_in_order(b)
       and every point: Point { a.has(point) == b.has(point) } {

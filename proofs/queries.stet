@@ -215,3 +215,72 @@ proof fn right_tangent_is_here(tree: Tree, chain: Chain, viewer: Point, corner: 
     }
   }
 }
+
+proof fn push_adds_one(before: [Point], point: Point, after: [Point]) {
+  require after == before + [point]
+  claim if are_distinct(before) and not before.has(point) { are_distinct(after) }
+  claim every other: Point { after.has(other) == (before.has(other) or other == point) }
+}
+
+// A walk across a branch's bridge passes corners of one child, the bridge's end, and then corners
+// of the other child.
+proof fn passed_is_spliced(
+  tree: Tree,
+  chain: Chain,
+  first: Tree,
+  bridge: Arrow,
+  second: Tree,
+  start: Point,
+  end: Point,
+) {
+  require tree.is_sound(),
+    not chain.precedes(bridge.from, start),
+    not chain.precedes(end, bridge.to)
+  require tree is :branch(branch)
+    and first == branch.first(chain)
+    and second == branch.second(chain)
+    and bridge == branch.bridge(chain)
+  claim every point: Point {
+    is_passed(tree, chain, start, end, point)
+      == (is_passed(first, chain, start, bridge.from, point)
+        or point == bridge.to
+        or is_passed(second, chain, bridge.to, end, point))
+  }
+
+  if tree is :branch(branch) { chain_is_spliced(chain, branch) }
+}
+
+// A walk to a branch's bridge, and one on from it, make a walk along the branch's chain.
+proof fn walks_are_spliced(
+  branch: Branch,
+  chain: Chain,
+  start: Point,
+  end: Point,
+  before: [Point],
+  after: [Point],
+  index: Int,
+) {
+  spec bridge = branch.bridge(chain)
+
+  require Tree.branch(branch).is_sound()
+  require not chain.precedes(bridge.from, start), not chain.precedes(end, bridge.to)
+  require before.last() == bridge.from, (before + [bridge.to]).is_prefix_of(after)
+  require is_walk(branch.first(chain), chain, start, bridge.from, before, index)
+  require is_walk(branch.second(chain), chain, bridge.to, end, after, before.size + 1)
+
+  claim is_walk(:branch(branch), chain, start, end, after, index)
+
+  chain_is_spliced(chain, branch)
+  prove every i in index..after.size {
+    is_step(:branch(branch), chain, start, end, join(after[i - 1], after[i]))
+  } by {
+    if i < before.size {
+      prove after[i - 1] == before[i - 1] and after[i] == before[i]
+      prove is_step(branch.first(chain), chain, start, bridge.from, join(before[i - 1], before[i]))
+    } else if i == before.size {
+      prove join(after[i - 1], after[i]) == bridge
+    } else {
+      prove is_step(branch.second(chain), chain, bridge.to, end, join(after[i - 1], after[i]))
+    }
+  }
+}
