@@ -23,6 +23,16 @@ fn main() {
   if boats.farthest(Point { x: 0, y: 1 }) is some(top) {
     Console.print("{boats.keys_at(top)}")  // ["Skua"]
   }
+
+  // Zoom in on the boats whose x is from 3 to 6. Kite hides Skua in the whole hull, but not there.
+  boats.insert("Kite", Point { x: 5, y: 7 })
+  Console.print("{boats.zoom(3, 6).corners()}")  // [(3, 2), (6, 0), (5, 7)]
+
+  // Expire every boat whose x is 2 or less.
+  var drawn = boats.corners()
+  expired = boats.remove_between(Int.min_value(), 2)
+  expired.change.apply(edit drawn)
+  Console.print("{expired.keys} left {drawn}")  // [("Gull", (0, 0))] left [(3, 2), (6, 0), (5, 7)]
 }
 ```
 
@@ -42,9 +52,16 @@ if it owns its data and can be copied. So use Text and not Str.
 | `tangents(point)` | Returns the `left` and `right` corners that an outside point's tangents touch, or none if it isn't outside. A tangent that runs along an edge gives the far end. |
 | `locate(point)` | Returns `:inside`, `:boundary` or `:outside`. |
 | `position_of(key)`, `keys_at(point)`, `size()` | Look up keys, and count them. |
+| `zoom(low, high)` | Returns a `Zoom`, whose `corners`, `farthest`, `crossing`, `tangents` and `locate` answer for just the points in that range of x. |
+| `keys_between(low, high)` | Lists each key in the range as `(key, point)`, in order of x and then y. Keys that share a position come in any order. |
+| `remove_between(low, high)` | Removes the range's keys. Returns a `Removal`, with the `keys` as they'd have been listed, and the net `change` to the whole hull. |
 
 On an empty hull, `farthest`, `crossing` and `tangents` return none. A direction or a line of zero
 length fails with `NoDirection`.
+
+A range includes both `low` and `high`, and is empty if `low` is the greater. A `Zoom` answers as a new
+hull of the range's keys would, so its edges aren't clipped at the range's ends. It only reads the
+hull, and borrows it. You can ask one many questions, but after an edit you have to zoom again.
 
 A `Change` lists the `exposed` and `hidden` corners, where a removed corner counts as hidden.
 `change.apply(edit corners)` turns the previous list of corners into exactly the new one, and
@@ -59,8 +76,16 @@ as an insert and then a removal.) A query takes O(log n), and `corners()` that m
 `apply` sorts the list that it's given, unless the change is empty. `followed_by` reads all of both
 changes, so a running total gets slow if it grows to thousands of corners. Call `corners()` instead.
 
-With a million points, bench/main.stet measured 2 to 7 µs for an edit, 0.1 to 6 µs for a query, and
-about 350 bytes for each point. Points that are 2^63 or more apart need big integers, which are slower.
+| On a range with k keys | Time | With a million points |
+|-|-|-|
+| `zoom` | O(log² n), whatever k is. It borrows the range's subtrees, and finds new bridges along two paths. | about 40 µs |
+| A question to a `Zoom` | The same as for the whole hull. | a few µs at most |
+| `keys_between` | O(log n + k) | 3 to 6 ms for 50,000 keys |
+| `remove_between` | O(log n), plus O(log² n) for each key and O(log n) for each corner that it exposes. | 70 to 220 ms for 50,000 keys |
+
+With a million points, bench/main.stet measured those times, 2 to 7 µs for an edit, 0.1 to 6 µs for a
+query, and about 350 bytes for each point. Points that are 2^63 or more apart need big integers, which
+are slower. A zoom then takes up to three times as long.
 A position keeps room for the most keys that it has had at once, until its last key is removed.
 
 ## What's proved
@@ -87,10 +112,19 @@ the claims of std and `big`.
   the edge or corner where the line first meets the hull, and the one where it last does.
 - `farthest` and `crossing` fail just when the direction has no length.
 
+**Ranges**
+- A `Zoom` gives exactly the same corners, location, tangents, farthest point and crossing as any hull
+  that has just the range's keys, and fails in the same cases. proved.stet states that the answers are
+  equal.
+- `keys_between` lists just the keys in the range, each once and with its position, in order.
+- `remove_between` returns that list, removes those keys and moves no others, and `size()` follows it.
+  It reports exactly the corners that came and went, and applying that gives exactly the new list.
+
 **Panics and balance**
-- The edits, those four queries, `corners`, `apply` and `followed_by` always end. They don't panic or
-  overflow, unless memory or the stack runs out.
-- The tree stays balanced, with no path longer than 2 log₂ n + 1.
+- The edits, those four queries, `corners`, `apply`, `followed_by` and the calls on ranges always end.
+  They don't panic or overflow, unless memory or the stack runs out.
+- The tree stays balanced, with no path longer than 2 log₂ n + 1. A search in a `Zoom` goes down no
+  more levels than the tree has.
 - A move adds its new position before it gives up the old one.
 
 ## What's checked at run time
@@ -98,10 +132,11 @@ A crossing's coordinates are proved to be exactly its corner, or exactly on both
 line, with positive denominators. But `big` doesn't prove its gcd, so that it divides both parts of
 a fraction is checked on every call of `entry_point()` and `exit_point()`.
 
-`stet add` reports 3 calls of `panic` and 5 unproved guards. One call is that check. Another is in
+`stet add` reports 5 calls of `panic` and 7 unproved guards. One call is that check. Another is in
 `Fraction.to_float`, for a float that would be infinite, which a coordinate between two Ints can't
-be. The third is in removing or moving a key, and is proved never to be reached. The guards are on
-the stack, in five recursions that only go down the tree.
+be. The other three are in removing or moving a key, listing a range and finding a crossing, and are
+proved never to be reached. The guards are on the stack, in seven recursions that only go down the
+tree.
 
 ## What's only tested
 - That a fraction is in lowest terms, that `to_float()` gives the nearest float, and how points and
@@ -109,9 +144,10 @@ the stack, in five recursions that only go down the tree.
 - Keys that aren't Ints, and that `keys_at` lists no key twice.
 - That a program which imports the package can be released. test/importers.sh releases the example
   above, and a program that makes every call with four kinds of key.
-- How long the edits, the queries and `apply` take. test/large.stet runs a hull with 200,000 corners.
-  test/scaling.stet compares the times of edits, moves and queries on 256 and 131,072 points, where
-  few of them are corners.
+- How long the edits, the queries, `apply` and the calls on ranges take, and that a zoom makes fewer
+  than two new branches for each level of the tree. test/large.stet runs a hull with 200,000 corners,
+  and zooms in on and expires half of them or more. test/scaling.stet compares the times of edits,
+  moves, queries and ranges on 256 and 131,072 points, where few of them are corners.
 
-The tests also compare the corners, changes and queries with a slow model on generated edits, including
+The tests also compare the corners, changes, queries and ranges with a slow model on generated edits, including
 the ends of Int's range, and the queries on every subset of a 3 by 3 grid.

@@ -9,13 +9,15 @@ fn main() {
   var recent = Hull<Int>.new()  // A reading's key is its minute.
   var drawn = List<Point>()     // What a plot would have on the screen.
   for minute, reading in readings {
-    var change = recent.insert(minute, Point { x: minute, y: reading })
-    if recent.remove(minute - window) is some(expiry) { change = change.followed_by(expiry) }
+    arrival = recent.insert(minute, Point { x: minute, y: reading })
+    expiry = recent.remove_between(Int.min_value(), minute - window)
+    change = arrival.followed_by(expiry.change)
     change.apply(edit drawn)
     Console.print("minute {minute}: exposed {change.exposed}, hid {change.hidden}")
   }
 
   Console.print("outline: {drawn}")
+  Console.print("minutes 5 to 7: {recent.zoom(5, 7).corners()}")
   if recent.farthest(Point { x: 0, y: -1 }) is some(lowest) {
     Console.print("lowest: {lowest}, under the keys {recent.keys_at(lowest)}")
   }

@@ -16,6 +16,15 @@ fn is_redrawn<K: Key + Copy + Owned>(edit points: Hull<K>, key: K, to: Point) ->
   drawn == points.corners()
 }
 
+// The same for expiring every point up to some x.
+fn is_expired<K: Key + Copy + Owned>(edit points: Hull<K>, until: Int) -> Bool {
+  claim result
+
+  var drawn = points.corners()
+  points.remove_between(Int.min_value(), until).change.apply(edit drawn)
+  drawn == points.corners()
+}
+
 fn describe<K: Key + Copy + Owned>(a: K, b: K) -> Text {
   var points = Hull<K>.new()
   first = points.insert(a, Point { x: 0, y: 0 })
@@ -30,7 +39,16 @@ fn describe<K: Key + Copy + Owned>(a: K, b: K) -> Text {
 
   words.add(" {is_redrawn(edit points, a, viewer)} {points.remove(b) is not none}")
   words.add(" {points.keys_at(viewer) == [a]} {points.position_of(a) == viewer}")
-  "{words} {points.size()} {points.locate(viewer)}"
+  words.add(" {points.size()} {points.locate(viewer)}")
+
+  points.insert(b, Point { x: 4, y: 2 })
+  right = points.zoom(1, 9)
+  only = right.farthest(viewer) else panic("the range has a point")
+  words.add(" {right.corners()} {only} {right.locate(viewer)} {right.tangents(only) is none}")
+  words.add(
+    " {right.crossing(viewer, only) is not none} {points.keys_between(1, 9) == [(b, only)]}"
+  )
+  "{words} {is_expired(edit points, 4)}"
 }
 
 fn main() {
