@@ -138,7 +138,6 @@ fn forget<K: Key + Copy + Owned>(edit positions: Map<K, Point>, listed: [(K, Poi
   }
 
   for done, (key, _) in listed {
-    invariant positions.size == (old positions).size - done
     invariant every other: K {
       positions.get(other)
         == if any entry in listed[..done] { entry.0 == other } {
@@ -183,9 +182,7 @@ pub fn Hull.keys_between(self, low: Int, high: Int) -> List<(K, Point)> {
   claim terminates
 
   listed = @places.keys_between(low, high)
-  prove every entry in listed { @position_of(entry.0) == entry.1 } by {
-    prove listed.has((entry.0, entry.1))
-  }
+  prove every entry in listed { @position_of(entry.0) == entry.1 }
 
   listed
 }
@@ -264,8 +261,6 @@ pub fn Hull.farthest(self, direction: Point) -> Point? fails NoDirection {
         result is some(corner) and is_as_far(corner, point, direction)
       }
     }
-  } by {
-    position_is_in_tree(self, key)
   }
 
   claim never panics except ["deep recursion"]

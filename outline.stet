@@ -404,7 +404,6 @@ fn push_corners(view: any View, chain: Chain, start: Point, end: Point, edit fou
     spec before = found
     found.push(bridge.to)
     proof push_adds_one(before, bridge.to, found)
-    prove if is_fresh { has_none_of(found, second, chain, bridge.to, end) }
     push_corners(view.second(chain), chain, bridge.to, end, edit found)
 
     proof if (old found).last() == start and tree is :branch(branch) {

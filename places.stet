@@ -52,7 +52,6 @@ pub fn Places.keys_between(self, low: Int, high: Int) -> List<(K, Point)> {
   points = tree.points_between(low, high)
   var listed = List<(K, Point)>()
   for done, point in points {
-    invariant is_listing(listed)
     invariant every entry in listed { @has(entry.1, entry.0) and points[..done].has(entry.1) }
     invariant every place in points[..done] {
       every key: K {
@@ -62,8 +61,6 @@ pub fn Places.keys_between(self, low: Int, high: Int) -> List<(K, Point)> {
 
     // The claims rule this panic out, as they do the one in `vacate`.
     keys = @keys.get(point) else panic("a point in the tree has keys")
-    spec earlier = listed
-    prove every entry in earlier { entry.1 < point }
     listed.extend(paired(keys, point))
   }
 
@@ -164,9 +161,6 @@ pub fn Places.vacate_all(edit self, listed: [(K, Point)]) -> Change {
   }
 
   proof if @tree is some(tree) { outline.corners_are_points(tree) }
-  prove every point: Point {
-    if @is_corner(point) { @keys.has(point) }
-  }
 
   Change { exposed }.followed_by(Change { hidden })
 }

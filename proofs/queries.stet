@@ -271,16 +271,4 @@ proof fn walks_are_spliced(
   claim is_walk(:branch(branch), chain, start, end, after, index)
 
   chain_is_spliced(chain, branch)
-  prove every i in index..after.size {
-    is_step(:branch(branch), chain, start, end, join(after[i - 1], after[i]))
-  } by {
-    if i < before.size {
-      prove after[i - 1] == before[i - 1] and after[i] == before[i]
-      prove is_step(branch.first(chain), chain, start, bridge.from, join(before[i - 1], before[i]))
-    } else if i == before.size {
-      prove join(after[i - 1], after[i]) == bridge
-    } else {
-      prove is_step(branch.second(chain), chain, bridge.to, end, join(after[i - 1], after[i]))
-    }
-  }
 }

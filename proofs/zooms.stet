@@ -90,7 +90,6 @@ proof fn tangents_agree(a: Zoom, b: Zoom, point: Point) {
       and ring == same
       and a.tangents(point) returns some(x)
       and b.tangents(point) returns some(y) {
-    prove a.has(x.left) and a.has(x.right) and b.has(y.left) and b.has(y.right)
     prove b.has(x.left) and b.has(x.right) and a.has(y.left) and a.has(y.right)
     tangent_is_unique(point, x.left, y.left)
     tangent_is_unique(point, x.right, y.right)
@@ -154,25 +153,14 @@ proof fn exit_is_unique(zoom: Zoom, line: Arrow, a: Contact, b: Contact) {
       and leaves_at(a, line, ring)
       and leaves_at(b, line, ring)
       and zoom.section is some(section) {
-    prove is_on_tree(section.tree(), a, ring)
-    prove is_on_tree(section.tree(), b, ring)
     match (a, b) {
       (:edge(u), :edge(v)) => one_edge_crosses(line, u, v)
       (:edge(edge), :corner(corner)) | (:corner(corner), :edge(edge)) => {
         prove crossing.meets_line_by(line, corner, edge.from, edge.to)
         outline.corner_is_not_on_edge(section.tree(), edge, corner)
       }
-      (:corner(p), :corner(q)) => {
-        prove crossing.meets_line_by(line, p, q, q) and crossing.meets_line_by(line, q, p, p)
-      }
+      (:corner(_), :corner(_)) => {}
     }
-  }
-}
-
-spec fn is_on_tree(tree: Tree, contact: Contact, ring: [Point]) -> Bool {
-  match contact {
-    :edge(edge) => tree.has_edge(edge) and ring.has(edge.from) and ring.has(edge.to)
-    :corner(corner) => tree.is_corner(corner) and tree.has(corner)
   }
 }
 
@@ -184,6 +172,7 @@ proof fn one_edge_crosses(line: Arrow, u: Arrow, v: Arrow) {
   require allows(v.from, u), allows(v.to, u), allows(u.from, v), allows(u.to, v)
   claim u == v
 
+  // Each pair of terms says how far apart the two meetings are, and neither can be negative.
   prove leftness(line, v.to) * leftness(u, v.from)
       - leftness(line, v.from) * leftness(u, v.to)
       + leftness(line, u.to) * leftness(v, u.from)
