@@ -1,7 +1,11 @@
 # Notes
 
 ## Open questions about the spec
-None.
+- **Is it right that a rename's change isn't always empty?** The ticket says that it's empty, and
+  also that a rename wins over a key that's in use. If that key was alone at a corner, the corner
+  goes. With the ticket's 8 keys, renaming f to e leaves no key at (4, 9), and an empty change would
+  have a plot draw that corner from then on. So rule 4 is kept: that rename hides (4, 9) and exposes
+  (4, 7). Every other rename's change is empty. The alternative is to refuse such a rename.
 
 ## Rules that must always hold
 1. After any edits, the hull is the one that I'd get by building it from scratch.
@@ -18,6 +22,9 @@ None.
 10. Removing a range removes its keys and no others, and applying its change to the previous corners
     gives exactly the new ones.
 11. A question about a range stays fast however many points are in it or outside it.
+12. After a rename, the new key is exactly where the old one was, and no third key has moved or gone.
+13. Renaming a key that isn't in use changes nothing.
+14. Renaming a corner takes no longer for the points that it hides.
 
 ## Other rules
 - A change's lists are in no promised order, and no point is in both.
@@ -35,6 +42,11 @@ None.
 - A key may be of any type that can be a Map's key, if it owns its data and can be copied. That
   leaves out floats and Str.
 - Inserting under a key that's in use moves it, and one change reports the net effect.
+- A rename frees the old key, which may be used again. Renaming a key to itself succeeds and does
+  nothing, if it's in use. Renaming a key that isn't in use returns none, as removing it does.
+- Renaming to a key that's in use takes that key from its position, so there's one key fewer. If it
+  was alone at a corner, the change is that of removing it, and takes as long. Otherwise a rename's
+  change is empty.
 - `apply` trusts its caller. A change that's skipped or applied twice gives a wrong list, with no
   warning.
 - There's no call that adds up a list of changes. `followed_by` copies the total each time, so a
