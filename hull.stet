@@ -100,6 +100,18 @@ pub fn Hull.remove(edit self, key: K) -> ignorable Change? {
   @places.vacate(point, key)
 }
 
+// Puts `new_key` at `key`'s position, in its place. Returns none if there's no such key as `key`.
+// The change is empty, unless `new_key` was alone at another corner, which then goes.
+pub fn Hull.rename(edit self, key: K, new_key: K) -> ignorable Change? {
+  point = try @position_of(key)
+  if new_key == key { return Change {} }
+
+  // The new key comes first, so that the position is never vacant and exposes nothing.
+  change = @insert(new_key, point)
+  @remove(key)
+  change
+}
+
 // Removes the keys whose x is from `low` to `high`, both included.
 pub fn Hull.remove_between(edit self, low: Int, high: Int) -> ignorable Removal<K> {
   claim if (old self).keys_between(low, high) returns listed { result.keys == listed }

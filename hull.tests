@@ -52,7 +52,7 @@ fn expect_exact(change: Change, before: List<Point>, after: List<Point>) {
 }
 
 type Name = Int where 0 <= it < 12
-type Step = insert(Name, Cell) | remove(Name) | remove_between(End, End)
+type Step = insert(Name, Cell) | remove(Name) | rename(Name, Name) | remove_between(End, End)
 
 test "after any edits, the hull equals one built from scratch" (layout: Layout, steps: List<Step>) {
   var hull = Hull<Int>.new(), positions = Map<Int, Point>()
@@ -66,6 +66,12 @@ test "after any edits, the hull equals one built from scratch" (layout: Layout, 
       :remove(key) => {
         report = hull.remove(key)
         expect (report is none) == (positions.swap_remove(key) is none)
+        report else Change {}
+      }
+      :rename(key, new_key) => {
+        report = hull.rename(key, new_key)
+        expect (report is none) == (not positions.has(key))
+        if positions.swap_remove(key) is some(point) { positions[new_key] = point }
         report else Change {}
       }
       :remove_between(from, to) => {
@@ -138,6 +144,7 @@ test "several edits' changes add up to one" (layout: Layout, cells: List<Cell>, 
     total = total.followed_by(match step {
       :insert(key, cell) => hull.insert(key, layout.place(cell))
       :remove(key) => hull.remove(key) else Change {}
+      :rename(key, new_key) => hull.rename(key, new_key) else Change {}
       :remove_between(from, to) => hull.remove_between(from.x(layout), to.x(layout)).change
     })
   }
@@ -455,6 +462,7 @@ test "after any edits, a range answers as a new hull of its keys does" (
     match step {
       :insert(key, cell) => hull.insert(key, layout.place(cell))
       :remove(key) => hull.remove(key)
+      :rename(key, new_key) => hull.rename(key, new_key)
       :remove_between(from, to) => hull.remove_between(from.x(layout), to.x(layout))
     }
   }
@@ -494,4 +502,111 @@ fn expect_same_range(hull: Hull<Int>, low: Int, high: Int, probe: Point, other: 
   expect listed.map(((_, point)) => point) == points.sorted()
   expect listed.sorted()
     == hull.positions.map((key, point) => (key, point)).filter(it => points.has(it.1)).sorted()
+}
+
+// Renaming.
+
+fn fleet() -> Hull<Text> {
+  var hull = Hull<Text>.new()
+  for (key, x, y) in [
+    ("a", 0, 0),
+    ("b", 8, 0),
+    ("c", 8, 6),
+    ("d", 0, 6),
+    ("e", 4, 9),
+    ("f", 4, 7),
+    ("g", 3, 2),
+    ("h", 3, 2),
+  ] {
+    hull.insert(key, at(x, y))
+  }
+
+  hull
+}
+
+const fleet_corners = [at(0, 0), at(8, 0), at(8, 6), at(4, 9), at(0, 6)]
+
+test "a renamed corner stays a corner, under its new key alone" {
+  var hull = fleet()
+  expect hull.rename("e", "z") == Change {}
+  expect hull.position_of("z") == at(4, 9) and hull.keys_at(at(4, 9)) == ["z"]
+  expect hull.position_of("e") is none and hull.size() == 8 and hull.corners() == fleet_corners
+  expect hull.remove("e") is none
+  expect hull.remove("z") == Change { exposed: [at(4, 7)], hidden: [at(4, 9)] }
+}
+
+test "a rename leaves the other keys at its position" {
+  var hull = fleet()
+  expect hull.rename("g", "z") == Change {} and hull.keys_at(at(3, 2)).sorted() == ["h", "z"]
+  hull.remove("h")
+  expect hull.zoom(3, 3).corners() == [at(3, 2)]
+  hull.remove("z")
+  expect hull.zoom(3, 3).corners() == []
+}
+
+test "a rename wins over a key that's in use" {
+  var hull = fleet()
+  expect hull.rename("e", "f") == Change {}
+  expect hull.position_of("f") == at(4, 9) and hull.position_of("e") is none
+  expect hull.keys_at(at(4, 7)) == [] and hull.size() == 7 and hull.corners() == fleet_corners
+}
+
+test "a rename wins over a key at the same position" {
+  var hull = fleet()
+  expect hull.rename("g", "h") == Change {}
+  expect hull.keys_at(at(3, 2)) == ["h"] and hull.size() == 7
+}
+
+test "renaming a key that isn't in use, or a key to itself, does nothing" {
+  var hull = fleet()
+  for new_key in ["z", "a", "q"] { expect hull.rename("q", new_key) is none }
+  expect hull.position_of("z") is none
+  expect hull.rename("a", "a") == Change {}
+  expect hull.position_of("a") == at(0, 0) and hull.size() == 8
+}
+
+test "ranges give the new key, and the old one may be used again" {
+  var hull = fleet()
+  hull.rename("a", "z")
+  hull.insert("a", at(5, 1))
+  listed = hull.keys_between(0, 3)
+  expect listed[..2] == [("z", at(0, 0)), ("d", at(0, 6))]
+  expect listed[2..].sorted() == [("g", at(3, 2)), ("h", at(3, 2))]
+
+  removal = hull.remove_between(0, 0)
+  expect removal.keys == [("z", at(0, 0)), ("d", at(0, 6))]
+  expect removal.change.exposed.sorted() == [at(3, 2), at(5, 1)]
+  expect removal.change.hidden.sorted() == [at(0, 0), at(0, 6)]
+  expect hull.position_of("z") is none and hull.position_of("a") == at(5, 1) and hull.size() == 7
+}
+
+test "a rename that takes a corner's last key reports that the corner has gone" {
+  var hull = fleet()
+  expect hull.rename("f", "e") == Change { exposed: [at(4, 7)], hidden: [at(4, 9)] }
+  expect hull.position_of("e") == at(4, 7) and hull.keys_at(at(4, 9)) == [] and hull.size() == 7
+}
+
+test "a rename that takes one of a corner's two keys leaves the corner" {
+  var hull = fleet()
+  hull.insert("i", at(4, 9))
+  expect hull.rename("f", "e") == Change {} and hull.keys_at(at(4, 9)) == ["i"]
+}
+
+// This tries every pair of the six keys and a seventh that isn't in use.
+test "every rename in a hull matches the model's" (layout: Layout, cells: [Cell; 6]) {
+  points = cells.map(cell => layout.place(cell))
+  start = hull_of(points)
+  for key in 0..=points.size {
+    for new_key in 0..=points.size {
+      var hull = copy start, positions = copy start.positions
+      report = hull.rename(key, new_key)
+      expect (report is none) == (not positions.has(key))
+      if positions.swap_remove(key) is some(point) { positions[new_key] = point }
+      expect hull.positions == positions
+      expect hull.keys_between(least, greatest).sorted()
+        == positions.map((name, point) => (name, point)).sorted()
+      expect hull.corners() == model.corners(positions.values())
+      expect_exact(report else Change {}, start.corners(), hull.corners())
+    }
+  }
 }
