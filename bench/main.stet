@@ -41,7 +41,8 @@ fn run(title: Str, points: [Point]) {
   time("tangents", n => Int(shape.tangents(Point { x: points[n].x, y: -1 }) is not none))
   time("crossing", n => Int(shape.crossing(points[n], Point { x: 0, y: -1 }) is not none))
   time_ranges(shape, points)
-  time("remove", n => shape.remove(n)?.exposed.size else 0)
+  time("rename", n => Int(shape.rename(n, count + n) is not none))
+  time("remove", n => shape.remove(count + n)?.exposed.size else 0)
 }
 
 fn main() {

@@ -26,6 +26,18 @@ fn check_expiry(take shape: Hull<Int>) {
   verify(shape.zoom(half + 1, count).corners() == corners[1..], "a range's corners")
 }
 
+// Renames a corner that hides the parabola, over and over, and then takes its key for another
+// point.
+fn check_renames(take shape: Hull<Int>, spike: Point) {
+  shape.insert(-1, spike)
+  var corners = shape.corners()
+  for n in 1..count { verify(shape.rename(-n, -n - 1) == Change {}, "rename {n}") }
+  verify(shape.keys_at(spike) == [-count] and shape.size() == count + 1, "renaming")
+
+  (shape.rename(1, -count) else panic("a key was lost")).apply(edit corners)
+  verify(corners == List.filled_by(count, on_parabola), "exposing by a rename")
+}
+
 fn main() {
   var shape = Hull<Int>.new()
   for n in 0..count {
@@ -63,6 +75,7 @@ fn main() {
   verify(corners == List.filled_by(count, on_parabola), "exposing")
 
   check_expiry(shape)
+  check_renames(shape, spike)
 
   for n in 0..count {
     verify(shape.remove(n) == Change { hidden: [on_parabola(n)] }, "remove {n}")

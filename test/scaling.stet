@@ -1,7 +1,7 @@
 // Checks that no call slows down in proportion to the points, in hulls where few of them are
 // corners. Each call is timed with 256 points and with 131,072, so the machine's speed cancels out.
 
-import hull { Hull, Point }
+import hull { Change, Hull, Point }
 
 const few = 1 << 8
 const many = 1 << 17
@@ -43,6 +43,7 @@ type Call =
   | look_up
   | reinsert
   | short_move
+  | rename
   | zoom
   | expire
 
@@ -65,6 +66,12 @@ fn Call.run(self, edit points: Hull<Int>, shape: Shape, turn: Int) -> Bool {
       back = points.insert(0, corner)
       there.hidden == [corner] and back.exposed == [corner]
     }
+
+    // The corner takes an unused key, and then wins over a key that's in use, which is put back.
+    :rename => points.rename(0, -1) == Change {}
+      and points.rename(-1, key) is not none
+      and points.rename(key, 0) == Change {}
+      and points.insert(key, point).exposed.size <= 1
 
     // The range has half of the points, on average.
     :zoom => {
