@@ -14,7 +14,7 @@ import ./change
 import ./crossing
 import ./geometry { leftness }
 import ./outline
-import ./places { Places }
+import ./places { Places, is_report }
 import ./tree { Section, Tree, allows, are_distinct, join, section_of }
 
 pub type Point = geometry.Point
@@ -62,6 +62,14 @@ pub fn Hull.insert(edit self, key: K, point: Point) -> ignorable Change {
     result.leads(before, after)
   }
 
+  // The proofs about renaming rest on these two.
+  claim is_report(result, old @places, @places)
+  claim if (old @places).keys.has(point) and not result.is_empty() {
+    (old self).position_of(key) is some(left)
+      and result.hidden.has(left)
+      and not @places.keys.has(left)
+  }
+
   // The new position comes first, so that a short move doesn't expose what it then hides again.
   claim before Places.vacate(_, _, _) { Places.occupy(point: point) called }
 
@@ -93,6 +101,11 @@ pub fn Hull.remove(edit self, key: K) -> ignorable Change? {
     if result is some(change) { change.leads(before, after) } else { after == before }
   }
 
+  // If the position stays, the tree is left as it was.
+  claim if (old self).position_of(key) is some(point) and @places.keys.has(point) {
+    identical(@places.tree, old @places.tree)
+  }
+
   claim never panics except ["deep recursion"]
   claim terminates
 
@@ -103,12 +116,39 @@ pub fn Hull.remove(edit self, key: K) -> ignorable Change? {
 // Puts `new_key` at `key`'s position, in its place. Returns none if there's no such key as `key`.
 // The change is empty, unless `new_key` was alone at another corner, which then goes.
 pub fn Hull.rename(edit self, key: K, new_key: K) -> ignorable Change? {
+  spec place = (old self).position_of(key)
+  spec taken = if new_key == key { none } else { (old self).position_of(new_key) }
+  claim (result is none) == (place is none)
+  claim if place is none or new_key == key { identical(self, old self) }
+  claim if place is not none and new_key != key {
+    @position_of(new_key) == place
+      and @position_of(key) is none
+      and @size() == (old self).size() - Int(taken is not none)
+  }
+
+  claim every other: K {
+    other == key or other == new_key or @position_of(other) == (old self).position_of(other)
+  }
+
+  claim if (old self).corners() returns before and @corners() returns after {
+    if result is some(change) { change.leads(before, after) } else { after == before }
+  }
+
+  // A plot has nothing to redraw, unless the new key has left a corner with no keys.
+  claim if result is some(change) and (old self).corners() returns before {
+    change.is_empty() or (taken is some(left) and before.has(left) and @keys_at(left).is_empty())
+  }
+
+  claim never panics except ["deep recursion"]
+  claim terminates
+
   point = try @position_of(key)
   if new_key == key { return Change {} }
 
   // The new key comes first, so that the position is never vacant and exposes nothing.
   change = @insert(new_key, point)
   @remove(key)
+  prove @places.has(point, new_key)
   change
 }
 

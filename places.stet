@@ -28,7 +28,7 @@ pub spec fn Places.is_corner(self, point: Point) -> Bool {
 }
 
 // Whether a change lists just the corners that differ, each of them once.
-spec fn is_report<K: Key + Copy + Owned>(
+pub spec fn is_report<K: Key + Copy + Owned>(
   change: Change,
   before: Places<K>,
   after: Places<K>,
@@ -84,6 +84,7 @@ pub spec fn is_listing<K: Key + Copy + Owned>(listed: [(K, Point)]) -> Bool {
 
 pub fn Places.occupy(edit self, point: Point, key: K) -> Change {
   claim is_report(result, old self, self)
+  claim if (old @keys).has(point) { result.is_empty() and identical(@tree, old @tree) }
   claim every place: Point {
     every other: K {
       @has(place, other) == ((old self).has(place, other) or (place == point and other == key))
@@ -105,6 +106,8 @@ pub fn Places.occupy(edit self, point: Point, key: K) -> Change {
 pub fn Places.vacate(edit self, point: Point, key: K) -> Change {
   proved require @has(point, key)
   claim is_report(result, old self, self)
+  claim if @keys.has(point) { identical(@tree, old @tree) }
+  claim result.is_empty() or (result.hidden.has(point) and not @keys.has(point))
   claim every corner in result.hidden { not @keys.has(corner) }
   claim every corner in result.exposed { @keys.has(corner) }
   claim every place: Point {

@@ -19,6 +19,14 @@ pub fn removal_is_reported(edit hull: Hull<Int>, key: Int) -> Bool {
   corners == hull.corners()
 }
 
+pub fn rename_is_reported(edit hull: Hull<Int>, key: Int, new_key: Int) -> Bool {
+  claim result
+
+  var corners = hull.corners()
+  if hull.rename(key, new_key) is some(change) { change.apply(edit corners) }
+  corners == hull.corners()
+}
+
 pub fn range_removal_is_reported(edit hull: Hull<Int>, low: Int, high: Int) -> Bool {
   claim result
 

@@ -34,7 +34,7 @@ sed -n '/^```stet$/,/^```$/p' README.md | grep -v '^```' | release readme \
 [("Gull", (0, 0))] left [(3, 2), (6, 0), (5, 7)]'
 
 answers='[(0, 0), (4, 2)] (4, 2) (0, 0) (6/7, 3/7) 0.86 true true true true 1 boundary'
-answers="$answers [(4, 2)] (4, 2) outside true true true true"
+answers="$answers [(4, 2)] (4, 2) outside true true true true true true"
 sed 's|^import hull|import local/hull|' test/importer/main.stet | release every-call \
 "$answers
 $answers

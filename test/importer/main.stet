@@ -25,6 +25,15 @@ fn is_expired<K: Key + Copy + Owned>(edit points: Hull<K>, until: Int) -> Bool {
   drawn == points.corners()
 }
 
+// The same for renaming a key.
+fn is_renamed<K: Key + Copy + Owned>(edit points: Hull<K>, key: K, new_key: K) -> Bool {
+  claim result
+
+  var drawn = points.corners()
+  if points.rename(key, new_key) is some(change) { change.apply(edit drawn) }
+  drawn == points.corners()
+}
+
 fn describe<K: Key + Copy + Owned>(a: K, b: K) -> Text {
   var points = Hull<K>.new()
   first = points.insert(a, Point { x: 0, y: 0 })
@@ -48,6 +57,7 @@ fn describe<K: Key + Copy + Owned>(a: K, b: K) -> Text {
   words.add(
     " {right.crossing(viewer, only) is not none} {points.keys_between(1, 9) == [(b, only)]}"
   )
+  words.add(" {is_renamed(edit points, b, a)} {points.keys_at(only) == [a]}")
   "{words} {is_expired(edit points, 4)}"
 }
 
