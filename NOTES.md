@@ -45,7 +45,7 @@
 - A rename frees the old key, which may be used again. Renaming a key to itself succeeds and does
   nothing, if it's in use. Renaming a key that isn't in use returns none, as removing it does.
 - Renaming to a key that's in use takes that key from its position, so there's one key fewer. If it
-  was alone at a corner, the change is that of removing it, and takes as long. Otherwise a rename's
+  was alone at another corner, the change is that of removing it, and takes as long. Otherwise a rename's
   change is empty.
 - `apply` trusts its caller. A change that's skipped or applied twice gives a wrong list, with no
   warning.

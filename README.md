@@ -28,6 +28,11 @@ fn main() {
   boats.insert("Kite", Point { x: 5, y: 7 })
   Console.print("{boats.zoom(3, 6).corners()}")  // [(3, 2), (6, 0), (5, 7)]
 
+  // Kite turns out to be Petrel. It hasn't moved, so there's nothing to redraw.
+  if boats.rename("Kite", "Petrel") is some(change) {
+    Console.print("{change.is_empty()} {boats.keys_at(Point { x: 5, y: 7 })}")  // true ["Petrel"]
+  }
+
   // Expire every boat whose x is 2 or less.
   var drawn = boats.corners()
   expired = boats.remove_between(Int.min_value(), 2)
@@ -46,6 +51,7 @@ if it owns its data and can be copied. So use Text and not Str.
 |-|-|
 | `insert(key, point)` | Puts the key at the point, moving it if it's in use, and returns a `Change`. |
 | `remove(key)` | Returns a `Change`, or none if there's no such key. A position stays until its last key is removed. |
+| `rename(key, new_key)` | Puts `new_key` at `key`'s position, and frees `key`. Returns a `Change`, or none if `key` isn't in use, and then nothing happens. Renaming a key to itself does nothing. |
 | `corners()` | Lists the corners counterclockwise from the leftmost (the lower, if two are). None is in line with its neighbors. There may be 0, 1 or 2. |
 | `farthest(direction)` | Returns the corner that's farthest that way. Of two, it's the one on your left as you face that way. |
 | `crossing(from, toward)` | Says where the endless line through two points enters and leaves, or returns none if it misses. `entry` and `exit` are each a corner or an edge, and `entry_point()` and `exit_point()` give exact fractions, which have `to_float()`. |
@@ -58,6 +64,10 @@ if it owns its data and can be copied. So use Text and not Str.
 
 On an empty hull, `farthest`, `crossing` and `tangents` return none. A direction or a line of zero
 length fails with `NoDirection`.
+
+A rename wins over a `new_key` that's in use, which leaves its own position, so there's one key fewer.
+If it was alone at another corner, that corner goes, and the change says so. Every other rename's
+change is empty. So apply a rename's change as you would any other.
 
 A range includes both `low` and `high`, and is empty if `low` is the greater. A `Zoom` answers as a new
 hull of the range's keys would, so its edges aren't clipped at the range's ends. It only reads the
@@ -75,6 +85,9 @@ edit takes O(log² n) time, plus O(log n) at most for each corner that comes or 
 as an insert and then a removal.) A query takes O(log n), and `corners()` that much for each corner.
 `apply` sorts the list that it's given, unless the change is empty. `followed_by` reads all of both
 changes, so a running total gets slow if it grows to thousands of corners. Call `corners()` instead.
+
+A rename takes O(1), about 0.3 µs with a million points, however many of them its corner hides. If the
+new key was alone at another position, add the time of removing it from there.
 
 | On a range with k keys | Time | With a million points |
 |-|-|-|
@@ -95,13 +108,21 @@ the claims of std and `big`.
 **The hull**
 - `corners()` is exactly the hull of the keys' positions. Each corner is a position, none is listed
   twice or is in line with its neighbors, and no position lies outside an edge.
-- An edit changes only its own key, `size()` follows it, and `keys_at` lists just the keys at a point.
-  So a position counts toward the hull until its last key is removed.
+- `insert` and `remove` change only their own key, `size()` follows them, and `keys_at` lists just the
+  keys at a point. So a position counts toward the hull until its last key is removed.
 
 **Changes**
 - `insert` and `remove` report exactly the corners that came and went, each of them once.
 - Applying that to the previous corners gives exactly the new list, in order. So does applying any
   number of changes that were added up by `followed_by`. proved.stet states both.
+
+**Renaming**
+- After a rename to a different key, the new key is exactly where the old one was, the old one has no
+  position, and no third key has moved or gone. `size()` drops by one just if the new key was in use.
+- `rename` returns none just when the old key isn't in use. That changes nothing, and nor does
+  renaming a key to itself.
+- It reports exactly the corners that came and went, and applying that gives exactly the new list. The
+  change is empty unless the new key left a corner that then has no keys.
 
 **Queries**
 - `farthest` gives a corner that no position is beyond, with ties broken as the table says.
@@ -148,6 +169,8 @@ tree.
   than two new branches for each level of the tree. test/large.stet runs a hull with 200,000 corners,
   and zooms in on and expires half of them or more. test/scaling.stet compares the times of edits,
   moves, queries and ranges on 256 and 131,072 points, where few of them are corners.
+- That renaming a corner takes no longer for the points that it hides. Both of those programs rename
+  a corner that hides nearly all the others.
 
 The tests also compare the corners, changes, queries and ranges with a slow model on generated edits, including
 the ends of Int's range, and the queries on every subset of a 3 by 3 grid.

@@ -31,6 +31,7 @@ sed -n '/^```stet$/,/^```$/p' README.md | grep -v '^```' | release readme \
 [(3, 2)] replaces [(3, 9)]
 ["Skua"]
 [(3, 2), (6, 0), (5, 7)]
+true ["Petrel"]
 [("Gull", (0, 0))] left [(3, 2), (6, 0), (5, 7)]'
 
 answers='[(0, 0), (4, 2)] (4, 2) (0, 0) (6/7, 3/7) 0.86 true true true true 1 boundary'
