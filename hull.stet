@@ -148,7 +148,7 @@ pub fn Hull.rename(edit self, key: K, new_key: K) -> ignorable Change? {
   // The new key comes first, so that the position is never vacant and exposes nothing.
   change = @insert(new_key, point)
   @remove(key)
-  prove @places.has(point, new_key)
+  prove @places.has(point, new_key)  // So the removal left the corners alone.
   change
 }
 
