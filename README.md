@@ -113,24 +113,28 @@ the claims of std and `big`.
 
 **Changes**
 - `insert` and `remove` report exactly the corners that came and went, each of them once.
-- Applying that to the previous corners gives exactly the new list, in order. So does applying any
-  number of changes that were added up by `followed_by`. proved.stet states both.
+- Applying such a change to the previous corners gives exactly the new list, in order. So does
+  applying the total of several, if `followed_by` added each of them once and in order.
+  proved.stet states both.
 
 **Renaming**
 - After a rename to a different key, the new key is exactly where the old one was, the old one has no
-  position, and no third key has moved or gone. `size()` drops by one just if the new key was in use.
+  position, and no third key has moved or gone. `size()` drops by one if the new key was in use, and
+  otherwise stays the same.
 - `rename` returns none just when the old key isn't in use. That changes nothing, and nor does
   renaming a key to itself.
-- It reports exactly the corners that came and went, and applying that gives exactly the new list. The
-  change is empty unless the new key left a corner that then has no keys.
+- A rename's change is empty, unless the new key was alone at another corner. Either way it lists
+  exactly the corners that came and went, and applying it gives exactly the new list.
 
 **Queries**
 - `farthest` gives a corner that no position is beyond, with ties broken as the table says.
 - `locate` agrees with testing the point against every edge.
 - `tangents` returns none just when the point isn't outside or the hull is empty. Otherwise it gives
-  two corners, and no position is beyond either tangent, or behind the corner that it touches.
-- `crossing` returns none just when all the positions are on one side of the line. Otherwise it gives
-  the edge or corner where the line first meets the hull, and the one where it last does.
+  a left and a right corner, which may be the same one. No position is beyond either tangent, or
+  farther along it than its corner.
+- `crossing` returns none just when all the positions are on one side of the line, and none is on it.
+  Otherwise it gives the edge or corner where the line first meets the hull, and the one where it
+  last does.
 - `farthest` and `crossing` fail just when the direction has no length.
 
 **Ranges**
@@ -142,11 +146,12 @@ the claims of std and `big`.
   It reports exactly the corners that came and went, and applying that gives exactly the new list.
 
 **Panics and balance**
-- The edits, those four queries, `corners`, `apply`, `followed_by` and the calls on ranges always end.
+- The edits, the four queries, `corners`, `apply`, `followed_by` and the calls on ranges always end.
   They don't panic or overflow, unless memory or the stack runs out.
 - The tree stays balanced, with no path longer than 2 log₂ n + 1. A search in a `Zoom` goes down no
-  more levels than the tree has.
-- A move adds its new position before it gives up the old one.
+  more levels than the tree has. The times under "Speed" aren't proved.
+- Moving a key adds its new position before it gives up the old one. That's meant to keep a short move
+  from exposing corners only to hide them again.
 
 ## What's checked at run time
 A crossing's coordinates are proved to be exactly its corner, or exactly on both its edge and the
