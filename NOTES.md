@@ -1,11 +1,7 @@
 # Notes
 
 ## Open questions about the spec
-- **Is it right that a rename's change isn't always empty?** The ticket says that it's empty, and
-  also that a rename wins over a key that's in use. If that key was alone at a corner, the corner
-  goes. With the ticket's 8 keys, renaming f to e leaves no key at (4, 9), and an empty change would
-  have a plot draw that corner from then on. So rule 4 is kept: that rename hides (4, 9) and exposes
-  (4, 7). Every other rename's change is empty. The alternative is to refuse such a rename.
+None.
 
 ## Rules that must always hold
 1. After any edits, the hull is the one that I'd get by building it from scratch.
@@ -16,7 +12,8 @@
 6. The farthest point, a line's crossing and a point's tangents are those that I'd find by looking
    at every point.
 7. An edit or a query stays fast however many points there are, and in whatever order they came.
-8. A program that imports the package can be released, whatever the type of its keys.
+8. A program that imports the package can be released, whatever the type of its keys, apart from the
+   limits that README.md names. The one limit today is that it can't say `must not panic`.
 9. After any edits, every answer about a range of x is exactly what a new hull of just that range's
    keys would give, for any coordinates.
 10. Removing a range removes its keys and no others, and applying its change to the previous corners
@@ -25,6 +22,7 @@
 12. After a rename, the new key is exactly where the old one was, and no third key has moved or gone.
 13. Renaming a key that isn't in use changes nothing.
 14. Renaming a corner takes no longer for the points that it hides.
+15. A point or a change that's written as JSON and read back is exactly the same, for any coordinates.
 
 ## Other rules
 - A change's lists are in no promised order, and no point is in both.
@@ -47,6 +45,8 @@
 - Renaming to a key that's in use takes that key from its position, so there's one key fewer. If it
   was alone at another corner, the change is that of removing it, and takes as long. Otherwise a rename's
   change is empty.
+- An importer's release needs no long search for a proof, and has none to save, whatever its keys.
+- Importing the package gives a program no access to anything.
 - `apply` trusts its caller. A change that's skipped or applied twice gives a wrong list, with no
   warning.
 - There's no call that adds up a list of changes. `followed_by` copies the total each time, so a

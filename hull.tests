@@ -584,6 +584,7 @@ test "a rename that takes a corner's last key reports that the corner has gone" 
   var hull = fleet()
   expect hull.rename("f", "e") == Change { exposed: [at(4, 7)], hidden: [at(4, 9)] }
   expect hull.position_of("e") == at(4, 7) and hull.keys_at(at(4, 9)) == [] and hull.size() == 7
+  expect hull.corners() == [at(0, 0), at(8, 0), at(8, 6), at(4, 7), at(0, 6)]
 }
 
 test "a rename that takes one of a corner's two keys leaves the corner" {
