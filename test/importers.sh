@@ -1,30 +1,6 @@
 #!/bin/sh
-# Releases programs that import the package, each in a new project, as its users would. Their
-# releases check the generic code again, and don't get this folder's proofs/found/, so they can fail
-# where the package's own passes.
-set -eu
-
-package=$PWD
-work=$(mktemp -d)
-trap 'rm -rf "$work"' EXIT
-
-# Releases the program on standard input in the project $1, and checks that it prints $2.
-release() (
-  cat > "$work/main.stet"
-  stet new "$work/$1" tool empty > /dev/null
-  cd "$work/$1"
-  mv ../main.stet src/main.stet
-  stet add "$package" local/hull
-  stet release --fresh  # A user doesn't have this machine's cache of proofs.
-  out/main > printed
-  printf '%s\n' "$2" | diff - printed
-
-  # A proof that only passes after a long search here may not pass in another user's program.
-  if [ -e proofs/found ]; then
-    echo "these proofs need a step:" proofs/found/* >&2
-    exit 1
-  fi
-)
+# Releases README.md's example, and a program that makes every call.
+. test/importer/release.sh
 
 sed -n '/^```stet$/,/^```$/p' README.md | grep -v '^```' | release readme \
 '[(0, 0), (6, 0), (3, 9)]
@@ -34,10 +10,4 @@ sed -n '/^```stet$/,/^```$/p' README.md | grep -v '^```' | release readme \
 true ["Petrel"]
 [("Gull", (0, 0))] left [(3, 2), (6, 0), (5, 7)]'
 
-answers='[(0, 0), (4, 2)] (4, 2) (0, 0) (6/7, 3/7) 0.86 true true true true 1 boundary'
-answers="$answers [(4, 2)] (4, 2) outside true true true true true true"
-sed 's|^import hull|import local/hull|' test/importer/main.stet | release every-call \
-"$answers
-$answers
-$answers
-$answers"
+release every-call "$(answers 4)" < test/importer/main.stet
