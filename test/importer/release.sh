@@ -32,3 +32,18 @@ answers() {
       '[(4, 2)] (4, 2) outside true true true true true true'
   done
 }
+
+# Prints a program that begins with the line $1, inserts a key at (0, 0) and prints the corners.
+one_corner() {
+  cat <<END
+$1
+
+import hull { Hull, Point }
+
+fn main() {
+  var points = Hull<Int>.new()
+  points.insert(1, Point { x: 0, y: 0 })
+  Console.print("{points.corners()}")
+}
+END
+}
