@@ -122,6 +122,7 @@ fn corners_between(view: any View, start: Point, end: Point) -> List<Point> {
     is_last = chain_leaving(diagonal, end) == chain and chain.precedes(at, end)
     stop = if is_last { end } else if chain == :lower { diagonal.to } else { diagonal.from }
     proof pass_is_arc(tree, diagonal, chain, at, stop, end)
+    prove is_stretch(tree, chain, at, stop)  // This spares importers a long search.
     prove every point in found { not is_passed(tree, chain, at, stop, point) }
     push_corners(view, chain, at, stop, edit found)
     prove every point: Point {
@@ -369,26 +370,35 @@ pub fn end_of(view: any View, chain: Chain) -> Point {
 // allow(deep-input): it only goes down the tree, which is shallow.
 fn push_corners(view: any View, chain: Chain, start: Point, end: Point, edit found: List<Point>) {
   spec tree = view.tree()
-  proved require tree.is_sound() and tree.has_corner(chain, start) and tree.has_corner(chain, end)
-  proved require not chain.precedes(end, start)
+
+  // As a `proved require`, this would stop the release of an importer that says `must terminate`.
+  spec applies = is_stretch(tree, chain, start, end)
   decreases tree.depth()
   spec is_fresh = are_distinct(old found) and has_none_of(old found, tree, chain, start, end)
   claim (old found).is_prefix_of(found)
-  claim if start != end { found.last() == end }
+  claim if applies and start != end { found.last() == end }
   claim if start == end { found == old found }
-  claim if (old found).last() == start { is_walk(tree, chain, start, end, found, (old found).size) }
-
-  claim every point: Point {
-    found.has(point) == ((old found).has(point) or is_passed(tree, chain, start, end, point))
+  claim if applies and (old found).last() == start {
+    is_walk(tree, chain, start, end, found, (old found).size)
+  } by {
+    // The lemma spares importers a long search.
+    if applies and tree is :branch(branch) {
+      walk_is_kept(branch, chain, start, end, found, (old found).size)
+    }
   }
 
-  claim if is_fresh { are_distinct(found) }
+  claim if applies {
+    every point: Point {
+      found.has(point) == ((old found).has(point) or is_passed(tree, chain, start, end, point))
+    }
+  }
+
+  claim if applies and is_fresh { are_distinct(found) }
   claim terminates
 
-  if start == end { return }
+  if start == end or view.point() is not none { return }
 
-  // A tree with two corners is a branch.
-  proof if tree is :branch(branch) { chain_is_spliced(chain, branch) }
+  proof if applies and tree is :branch(branch) { chain_is_spliced(chain, branch) }
   bridge = view.bridge(chain)
   if not chain.precedes(start, bridge.to) {
     push_corners(view.second(chain), chain, start, end, edit found)
@@ -398,18 +408,29 @@ fn push_corners(view: any View, chain: Chain, start: Point, end: Point, edit fou
     // The lemmas here spare importers a long search.
     spec first = view.first(chain).tree()
     spec second = view.second(chain).tree()
-    proof passed_is_spliced(tree, chain, first, bridge, second, start, end)
+    proof if applies {
+      passed_is_spliced(tree, chain, first, bridge, second, start, end)
+    }
+
     push_corners(view.first(chain), chain, start, bridge.from, edit found)
-    prove if is_fresh { are_distinct(found) and not found.has(bridge.to) }
+    prove if applies and is_fresh { are_distinct(found) and not found.has(bridge.to) }
     spec before = found
     found.push(bridge.to)
     proof push_adds_one(before, bridge.to, found)
     push_corners(view.second(chain), chain, bridge.to, end, edit found)
 
-    proof if (old found).last() == start and tree is :branch(branch) {
+    proof if applies and (old found).last() == start and tree is :branch(branch) {
       walks_are_spliced(branch, chain, start, end, before, found, (old found).size)
     }
   }
+}
+
+// Whether `start` and `end` are corners of a sound tree's chain, and it doesn't reach `end` first.
+spec fn is_stretch(tree: Tree, chain: Chain, start: Point, end: Point) -> Bool {
+  tree.is_sound()
+    and tree.has_corner(chain, start)
+    and tree.has_corner(chain, end)
+    and not chain.precedes(end, start)
 }
 
 // Whether an edge of the hull lies on the chain, between `start` and `end`.

@@ -250,6 +250,32 @@ proof fn passed_is_spliced(
   if tree is :branch(branch) { chain_is_spliced(chain, branch) }
 }
 
+// A walk along a child's chain is one along the branch's, if it stays on its side of the bridge.
+proof fn walk_is_kept(
+  branch: Branch,
+  chain: Chain,
+  start: Point,
+  end: Point,
+  points: [Point],
+  index: Int,
+) {
+  spec bridge = branch.bridge(chain)
+
+  require Tree.branch(branch).is_sound()
+
+  claim if not chain.precedes(bridge.from, end)
+      and is_walk(branch.first(chain), chain, start, end, points, index) {
+    is_walk(:branch(branch), chain, start, end, points, index)
+  }
+
+  claim if not chain.precedes(start, bridge.to)
+      and is_walk(branch.second(chain), chain, start, end, points, index) {
+    is_walk(:branch(branch), chain, start, end, points, index)
+  }
+
+  chain_is_spliced(chain, branch)
+}
+
 // A walk to a branch's bridge, and one on from it, make a walk along the branch's chain.
 proof fn walks_are_spliced(
   branch: Branch,
