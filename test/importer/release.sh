@@ -7,13 +7,18 @@ package=$PWD
 work=$(mktemp -d)
 trap 'rm -rf "$work"' EXIT
 
-# Releases the program on standard input in the project $1, and checks that it prints $2.
-release() (
+# Makes the project $1 of the program on standard input, and goes into it.
+enter() {
   sed 's|^import hull|import local/hull|' > "$work/main.stet"
   stet new "$work/$1" tool empty > /dev/null
   cd "$work/$1"
   mv ../main.stet src/main.stet
   stet add "$package" local/hull
+}
+
+# Releases the program on standard input in the project $1, and checks that it prints $2.
+release() (
+  enter "$1"
   stet release --fresh  # A user doesn't have this machine's cache of proofs.
   out/main > printed
   printf '%s\n' "$2" | diff - printed
