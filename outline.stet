@@ -1,4 +1,8 @@
 // Reads the hull's boundary out of a tree's bridges.
+//
+// `inline` isn't here for speed. An importer's claim may name a query that the program never calls.
+// If one of its functions has a `proved require` and calls another that has one, the release then
+// refuses that claim, unless the caller is `inline`. test/importers-claims.sh tries each query.
 
 part proofs/arcs, proofs/changes, proofs/queries
 
@@ -155,7 +159,7 @@ fn chain_leaving(diagonal: Arrow, corner: Point) -> Chain {
   if corner == diagonal.from or diagonal.side_of(corner) < 0 { :lower } else { :upper }
 }
 
-pub fn locate(view: any View, point: Point) -> Location {
+pub inline fn locate(view: any View, point: Point) -> Location {
   spec tree = view.tree()
   proved require tree.is_sound() and tree.is_layered()
   claim (result != :outside) == tree.covers(point)
@@ -176,7 +180,7 @@ pub fn locate(view: any View, point: Point) -> Location {
 }
 
 // Returns none unless the point is outside.
-pub fn tangents(view: any View, point: Point) -> Tangents? {
+pub inline fn tangents(view: any View, point: Point) -> Tangents? {
   spec tree = view.tree()
   proved require tree.is_sound() and tree.is_layered()
   claim (result is none) == tree.covers(point)
@@ -227,7 +231,7 @@ pub spec fn are_tangents(tree: Tree, viewer: Point, seen: Tangents) -> Bool {
 
 // The corner that's farthest to the right of a heading, or of two such, the one farther along it.
 // That's where the boundary first turns to the left of the heading.
-pub fn rightmost(view: any View, heading: Arrow) -> Point {
+pub inline fn rightmost(view: any View, heading: Arrow) -> Point {
   spec tree = view.tree()
   proved require tree.is_sound() and tree.is_layered() and heading.from != heading.to
   claim tree.has(result) and tree.has_corner(chain_along(heading), result)
@@ -253,7 +257,7 @@ pub fn chain_along(heading: Arrow) -> Chain {
 }
 
 // The chain's first edge that gets as far along as the point. It's none if the chain ends before.
-fn edge_reaching(view: any View, chain: Chain, point: Point) -> Arrow? {
+inline fn edge_reaching(view: any View, chain: Chain, point: Point) -> Arrow? {
   spec tree = view.tree()
   proved require tree.is_sound() and tree.is_layered()
   claim if result is some(edge) {
