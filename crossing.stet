@@ -1,4 +1,8 @@
 // Where a line crosses the hull.
+//
+// outline.stet says why the searches are `inline`. For the same reason, no function with a
+// `proved require` makes a Crossing or a Fraction: their claims wouldn't be confirmed, inline or
+// not.
 
 part proofs/exits
 
@@ -13,21 +17,12 @@ import ./tree {
 // counterclockwise.
 pub type Contact = corner(Point) | edge(Arrow)
 
-// Where a line first meets the hull, and where it last does. A line that grazes a corner has that
-// as both, and one that runs along an edge has the edge's two corners.
-pub type Crossing { line: Arrow, pub readonly entry: Contact, pub readonly exit: Contact }
-  claim is_cut(@entry, @line) and is_cut(@exit, @line)
-
-Crossing is Equal
-
-// Returns none if the line misses. Its two points have to differ.
-pub fn find(view: any View, line: Arrow) -> Crossing? {
+// Where a line enters and leaves. Returns none if it misses. Its two points have to differ.
+pub inline fn find(view: any View, line: Arrow) -> (Contact, Contact)? {
   spec tree = view.tree()
   proved require tree.is_sound() and tree.is_layered() and line.from != line.to
-  claim if result is some(found) {
-    found.given_line() == line
-      and is_exit(tree, line, found.exit)
-      and is_exit(tree, join(line.to, line.from), found.entry)
+  claim if result is some((entry, exit)) {
+    is_exit(tree, line, exit) and is_exit(tree, join(line.to, line.from), entry)
   } else {
     is_all_left(tree, line) or is_all_left(tree, join(line.to, line.from))
   }
@@ -37,16 +32,12 @@ pub fn find(view: any View, line: Arrow) -> Crossing? {
   left = rightmost(view, backward)
   if line.side_of(right) > 0 or line.side_of(left) < 0 { return none }
 
-  Crossing {
-    line,
-    entry: exit_of(view, backward, left, right),
-    exit: exit_of(view, line, right, left),
-  }
+  (exit_of(view, backward, left, right), exit_of(view, line, right, left))
 }
 
 // A line leaves the hull where the boundary first reaches it, on the way from the corner that's
 // farthest to the line's right to the one that's farthest to its left.
-fn exit_of(view: any View, line: Arrow, right: Point, left: Point) -> Contact {
+inline fn exit_of(view: any View, line: Arrow, right: Point, left: Point) -> Contact {
   spec tree = view.tree()
   proved require tree.is_sound() and tree.is_layered() and line.from != line.to
   proved require tree.has(right) and tree.has_corner(chain_along(line), right)
@@ -112,25 +103,7 @@ pub spec fn is_all_left(tree: Tree, line: Arrow) -> Bool {
   }
 }
 
-// The coordinates of `entry`, as (x, y).
-pub fn Crossing.entry_point(self) -> (Fraction, Fraction) {
-  claim never panics except [divided, "deep recursion"]
-  claim is_at(result, @entry, @given_line())
-
-  coordinates(@entry, @line)
-}
-
-// The coordinates of `exit`, as (x, y).
-pub fn Crossing.exit_point(self) -> (Fraction, Fraction) {
-  claim never panics except [divided, "deep recursion"]
-  claim is_at(result, @exit, @given_line())
-
-  coordinates(@exit, @line)
-}
-
-pub spec fn Crossing.given_line(self) -> Arrow { @line }
-
-fn coordinates(contact: Contact, line: Arrow) -> (Fraction, Fraction) {
+pub fn coordinates(contact: Contact, line: Arrow) -> (Fraction, Fraction) {
   proved require is_cut(contact, line)
   claim is_at(result, contact, line)
 
@@ -151,7 +124,7 @@ fn coordinates(contact: Contact, line: Arrow) -> (Fraction, Fraction) {
 }
 
 // Whether a contact is a corner, or else an edge with an end on each side of the line.
-spec fn is_cut(contact: Contact, line: Arrow) -> Bool {
+pub spec fn is_cut(contact: Contact, line: Arrow) -> Bool {
   :edge(edge) = contact else return true
   (from, to) = (leftness(line, edge.from), leftness(line, edge.to))
   from < 0 < to or to < 0 < from
@@ -199,7 +172,7 @@ fn whole_number(n: Int) -> Fraction {
 }
 
 fn reduced(numerator: Integer, denominator: Integer) -> Fraction {
-  proved require denominator.value() > 0
+  require denominator.sign() > 0
   claim result.is_ratio(numerator.value(), denominator.value())
 
   common = numerator.magnitude.gcd(denominator.magnitude).to_integer()
@@ -207,7 +180,7 @@ fn reduced(numerator: Integer, denominator: Integer) -> Fraction {
 }
 
 // The package `big` doesn't prove its gcd, so this checks that the factor leaves no remainder.
-fn divided(n: Integer, factor: Integer) -> Integer {
+pub fn divided(n: Integer, factor: Integer) -> Integer {
   claim factor.value() != 0 and result.value() * factor.value() == n.value()
 
   if n.div_rem_floor(factor) is some(division) and division.remainder.is_zero() {

@@ -11,7 +11,7 @@ must only panic explicitly
 must terminate
 
 import ./change
-import ./crossing
+import ./crossing { coordinates, divided, is_at, is_cut }
 import ./geometry { leftness }
 import ./outline
 import ./places { Places, is_report }
@@ -22,7 +22,6 @@ pub type Arrow = geometry.Arrow
 pub type Change = change.Change
 pub type Location = outline.Location
 pub type Tangents = outline.Tangents
-pub type Crossing = crossing.Crossing
 pub type Contact = crossing.Contact
 pub type Fraction = crossing.Fraction
 
@@ -35,6 +34,31 @@ NoDirection is Shown {
 
 // The keys that were removed, as `keys_between` listed them, and the net effect on the corners.
 pub data Removal<K: Key + Copy + Owned> { keys: List<(K, Point)>, change: Change }
+
+// Where a line first meets the hull, and where it last does. A line that grazes a corner has that
+// as both, and one that runs along an edge has the edge's two corners.
+pub type Crossing { line: Arrow, pub readonly entry: Contact, pub readonly exit: Contact }
+  claim is_cut(@entry, @line) and is_cut(@exit, @line)
+
+Crossing is Equal
+
+// The coordinates of `entry`, as (x, y).
+pub fn Crossing.entry_point(self) -> (Fraction, Fraction) {
+  claim never panics except [divided, "deep recursion"]
+  claim is_at(result, @entry, @given_line())
+
+  coordinates(@entry, @line)
+}
+
+// The coordinates of `exit`, as (x, y).
+pub fn Crossing.exit_point(self) -> (Fraction, Fraction) {
+  claim never panics except [divided, "deep recursion"]
+  claim is_at(result, @exit, @given_line())
+
+  coordinates(@exit, @line)
+}
+
+pub spec fn Crossing.given_line(self) -> Arrow { @line }
 
 // Points under keys of type K. A key has one position, and a position may have many keys.
 pub type Hull<K: Key + Copy + Owned> { positions: Map<K, Point>, places: Places<K> }

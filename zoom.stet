@@ -130,6 +130,12 @@ pub fn Zoom.crossing(self, from: Point, toward: Point) -> Crossing? fails NoDire
   claim if succeeds and result is some(found) { found.given_line() == line }
   claim if succeeds and result is some(found) and @corners() returns ring {
     leaves_at(found.exit, line, ring) and leaves_at(found.entry, backward, ring)
+  } by {
+    // The lemma spares importers a long search.
+    if succeeds and result is some(found) {
+      exit_is_on_ring(self, line, found.exit)
+      exit_is_on_ring(self, backward, found.entry)
+    }
   }
 
   claim if succeeds and result is none { @is_all_left_of(line) or @is_all_left_of(backward) }
@@ -138,10 +144,12 @@ pub fn Zoom.crossing(self, from: Point, toward: Point) -> Crossing? fails NoDire
   claim terminates
 
   if from == toward { fail NoDirection {} }
-  match try @section {
-    :whole(tree) => crossing.find(tree.view(), Arrow { from, to: toward })
-    section => crossing.find(section.view(), Arrow { from, to: toward })
+  (entry, exit) = match try @section {
+    :whole(tree) => try crossing.find(tree.view(), Arrow { from, to: toward })
+    section => try crossing.find(section.view(), Arrow { from, to: toward })
   }
+
+  Crossing { line: Arrow { from, to: toward }, entry, exit }
 }
 
 // The claims above are written in terms of these definitions, which are never compiled.
