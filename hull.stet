@@ -168,6 +168,7 @@ pub fn Hull.rename(edit self, key: K, new_key: K) -> ignorable Change? {
 
   point = try @position_of(key)
   if new_key == key { return Change {} }
+  prove @places.keys.has(point)  // This spares importers a long search, if their keys hold arrays.
 
   // The new key comes first, so that the position is never vacant and exposes nothing.
   change = @insert(new_key, point)
