@@ -2,12 +2,15 @@
 
 part proofs/order
 
+import json { Json }
 import ./geometry { Arrow, Point, is_in_order, is_listed_before, is_listed_by, is_rising, leftness }
 import ./tree { are_distinct }
 
 // `exposed` has the points that have become corners, and `hidden` those that no longer are, whether
 // they were covered or removed. No point is listed twice.
 pub data Change { exposed: List<Point> = [], hidden: List<Point> = [] }
+
+Change is Json
 
 pub fn Change.is_empty(self) -> Bool { @exposed.is_empty() and @hidden.is_empty() }
 

@@ -5,12 +5,14 @@
 must only panic explicitly
 
 import big { Integer }
+import json { Json }
 
 // Points are ordered by x, and then by y. That's the order from left to right in a plane that has
 // been sheared very slightly, and a shear changes no turn, so vertical lines need no special case.
 pub data Point { x: Int, y: Int }
 
 Point is Ordered
+Point is Json
 
 Point is Shown {
   fn text(self) -> Text { "({@x}, {@y})" }

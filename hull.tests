@@ -1,3 +1,4 @@
+import json { Json }
 import math { tau }
 import random
 import ./model
@@ -610,4 +611,58 @@ test "every rename in a hull matches the model's" (layout: Layout, cells: [Cell;
       expect_exact(report else Change {}, start.corners(), hull.corners())
     }
   }
+}
+
+// JSON.
+
+data Frame is Json { corners: List<Point>, change: Change }
+
+test "corners and a change are sent as JSON, and the change is applied where they arrive" {
+  var hull = hull_of([at(0, 0), at(6, 0), at(3, 2)])
+  corners = hull.corners()
+  expect json.encode(corners) == `[{"x":0,"y":0},{"x":6,"y":0},{"x":3,"y":2}]`
+
+  change = hull.insert(4, at(3, 9))
+  expect json.encode(change) == `{"exposed":[{"x":3,"y":9}],"hidden":[{"x":3,"y":2}]}`
+
+  var frame = json.decode<Frame>(json.encode(Frame { corners, change }))
+  frame.change.apply(edit frame.corners)
+  expect frame.corners == [at(0, 0), at(6, 0), at(3, 9)]
+}
+
+test "a point is written with every digit, and still prints as a pair" (point: Point) {
+  expect json.encode(point) == "\{\"x\":{point.x},\"y\":{point.y}}"
+  expect "{point}" == "({point.x}, {point.y})"
+}
+
+test "a point at the ends of Int's range is read, and written again as the same text" {
+  text = `{"x":9223372036854775807,"y":-9223372036854775808}`
+  expect json.decode<Point>(text) == at(greatest, least)
+  expect json.encode(at(greatest, least)) == text
+}
+
+test "a coordinate that's missing, fractional or out of range isn't read" {
+  text = each(
+    `{"x":1}`,
+    `{"y":1}`,
+    `{"x":null,"y":0}`,
+    `{"x":1.5,"y":0}`,
+    `{"x":0,"y":1e-1}`,
+    `{"x":9007199254740993.5,"y":0}`,
+    `{"x":1.00000000000000000000001,"y":0}`,
+    `{"x":9223372036854775808,"y":0}`,
+    `{"x":0,"y":-9223372036854775809}`,
+    `{"x":1e19,"y":0}`,
+  )
+  expect json.decode<Point>(text) fails json.Error { .. }
+  expect json.decode<Change>(`{"exposed":[],"hidden":[` + text + "]}") fails json.Error { .. }
+}
+
+test "an empty change is written with both its lists, and a list that's missing is read as empty" {
+  expect json.encode(Change {}) == `{"exposed":[],"hidden":[]}`
+  expect json.decode<Change>(`{"hidden":[{"x":1,"y":2}]}`) == Change { hidden: [at(1, 2)] }
+}
+
+test "a record of corners and a change is read back exactly" (frame: Frame) {
+  expect json.decode<Frame>(json.encode(frame)) == frame
 }

@@ -1,6 +1,7 @@
 // The rules that take several calls to state. Each function makes the real calls, and is proved to
 // return true for every hull and every edit.
 
+import json
 import ./hull { Change, Hull, Point, answers_as_fresh, is_hull_of_range }
 
 pub fn insert_is_reported(edit hull: Hull<Int>, key: Int, point: Point) -> Bool {
@@ -78,4 +79,17 @@ pub fn range_is_like_a_new_hull(
     and zoom.tangents(point) == fresh.tangents(point)
     and (point == Point { x: 0, y: 0 } or zoom.farthest(point) == fresh.farthest(point))
     and (point == other or zoom.crossing(point, other) == fresh.crossing(point, other))
+}
+
+// A point or a change that's written as JSON is read back exactly, for any coordinates.
+pub fn point_reads_back(point: Point) -> Bool {
+  claim result
+
+  json.try_decode<Point>(json.encode(point)) == point
+}
+
+pub fn change_reads_back(change: Change) -> Bool {
+  claim result
+
+  json.try_decode<Change>(json.encode(change)) == change
 }
