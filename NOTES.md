@@ -45,6 +45,10 @@ None.
 - Renaming to a key that's in use takes that key from its position, so there's one key fewer. If it
   was alone at another corner, the change is that of removing it, and takes as long. Otherwise a rename's
   change is empty.
+- A change is always written with both its lists. When it's read, a list that's missing or null is
+  empty, and nothing checks that an edit could have made it.
+- A coordinate may be read from `1.0`, but not from `1e2` or from text in quotes. `json.decode` skips
+  members that it doesn't know, and `json.decode_strict` refuses them.
 - An importer's release needs no long search for a proof, and has none to save, whatever its keys.
 - Importing the package gives a program no access to anything.
 - `apply` trusts its caller. A change that's skipped or applied twice gives a wrong list, with no

@@ -78,6 +78,36 @@ A `Change` lists the `exposed` and `hidden` corners, where a removed corner coun
 `change.followed_by(next)` gives the net effect of two edits. Apply each change once and in order,
 since `apply` doesn't notice one that was skipped or repeated, and gives a wrong list.
 
+## JSON
+A `Point` and a `Change` can be written as JSON and read back, alone or inside your own records.
+
+```stet
+import json { Json }
+import local/hull { Change, Hull, Point }
+
+data Frame is Json { corners: List<Point>, change: Change }
+
+fn main() {
+  var points = Hull<Int>.new()
+  points.insert(1, Point { x: 0, y: 0 })
+  points.insert(2, Point { x: 6, y: 0 })
+  points.insert(3, Point { x: 3, y: 2 })
+  corners = points.corners()
+  Console.print(json.encode(corners))  // [{"x":0,"y":0},{"x":6,"y":0},{"x":3,"y":2}]
+
+  change = points.insert(4, Point { x: 3, y: 9 })
+  Console.print(json.encode(change))  // {"exposed":[{"x":3,"y":9}],"hidden":[{"x":3,"y":2}]}
+
+  sent = json.encode(Frame { corners, change })
+  var frame = json.decode<Frame>(sent)
+  frame.change.apply(edit frame.corners)
+  Console.print("{frame.corners}")  // [(0, 0), (6, 0), (3, 9)]
+}
+```
+
+Reading fails if a coordinate is missing, has a fractional part or doesn't fit in an Int. Every digit
+is written, but JavaScript's `JSON.parse` rounds a coordinate that's beyond 2^53.
+
 ## Speed
 The points are the leaves of an AVL tree, whose branches remember the two bridges that join their
 children's hulls. An edit repairs only the bridges along its path that it broke. With n points, an

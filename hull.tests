@@ -666,3 +666,10 @@ test "an empty change is written with both its lists, and a list that's missing 
 test "a record of corners and a change is read back exactly" (frame: Frame) {
   expect json.decode<Frame>(json.encode(frame)) == frame
 }
+
+test "a reader accepts 1.0, unknown members and null lists, but no exponent or quotes" {
+  expect json.decode<Point>(`{"y":2,"z":0,"x":1.0}`) == at(1, 2)
+  expect json.decode_strict<Point>(`{"y":2,"z":0,"x":1}`) fails json.Error { .. }
+  expect json.decode<Point>(each(`{"x":1e2,"y":0}`, `{"x":"1","y":0}`)) fails json.Error { .. }
+  expect json.decode<Change>(`{"exposed":null}`) == Change {}
+}

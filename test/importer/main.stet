@@ -3,7 +3,8 @@
 
 must only panic explicitly
 
-import hull { Hull, Point }
+import hull { Change, Hull, Point }
+import json
 
 data Sensor { site: Text, channel: Int? }
 
@@ -38,7 +39,7 @@ fn describe<K: Key + Copy + Owned>(a: K, b: K) -> Text {
   var points = Hull<K>.new()
   first = points.insert(a, Point { x: 0, y: 0 })
   both = first.followed_by(points.insert(b, Point { x: 4, y: 2 }))
-  var words = "{both.exposed.sorted()}"
+  var words = "{json.decode<Change>(json.encode(both)).exposed.sorted()}"
 
   viewer = Point { x: 0, y: 3 }
   top = points.farthest(viewer) else panic("the hull has points")
