@@ -13,7 +13,7 @@ None.
    at every point.
 7. An edit or a query stays fast however many points there are, and in whatever order they came.
 8. A program that imports the package can be released, whatever the type of its keys, apart from the
-   limits that README.md names. The one limit today is that it can't say `must not panic`.
+   limits that README.md names. The only one is that it can't say `must not panic`.
 9. After any edits, every answer about a range of x is exactly what a new hull of just that range's
    keys would give, for any coordinates.
 10. Removing a range removes its keys and no others, and applying its change to the previous corners

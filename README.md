@@ -3,7 +3,8 @@ The convex hull of a set of points that come and go, for live plots and moving w
 insert and remove integer points under your own keys, and each edit reports the corners that it
 exposed and hid. Every answer is exact, for any coordinates that an Int can hold.
 
-Add it with `stet add DIR local/hull`, where DIR is this folder.
+Add it with `stet add DIR local/hull`, where DIR is this folder. It needs no permissions. A program
+that uses it can't say `must not panic`, but can say `must only panic explicitly` (see "Releasing").
 
 ```stet
 import local/hull { Hull, Point }
@@ -108,6 +109,17 @@ fn main() {
 Reading fails if a coordinate is missing, has a fractional part or doesn't fit in an Int. Every digit
 is written, but JavaScript's `JSON.parse` rounds a coordinate that's beyond 2^53.
 
+## Releasing
+A program that imports the package can be released, whatever the type of its keys, with one limit.
+
+**A program that says `must not panic` is refused** if it edits a hull or asks about its shape. That
+line covers the package's code too, and forbids its calls of `panic` and its recursions, which "What's
+checked at run time" lists. **Write `must only panic explicitly` instead.** That works, and still has
+your own code's guards proved.
+
+A program may say `must terminate`, whichever calls it makes. Your own claims may name any query, even
+one that the program never calls.
+
 ## Speed
 The points are the leaves of an AVL tree, whose branches remember the two bridges that join their
 children's hulls. An edit repairs only the bridges along its path that it broke. With n points, an
@@ -175,6 +187,10 @@ the claims of std and `big`.
 - `remove_between` returns that list, removes those keys and moves no others, and `size()` follows it.
   It reports exactly the corners that came and went, and applying that gives exactly the new list.
 
+**JSON**
+- A point or a change that's written by `json.encode` is read back by `json.try_decode` as exactly the
+  same value. proved.stet states both.
+
 **Panics and balance**
 - The edits, the four queries, `corners`, `apply`, `followed_by` and the calls on ranges always end.
   They don't panic or overflow, unless memory or the stack runs out.
@@ -198,8 +214,10 @@ tree.
 - That a fraction is in lowest terms, that `to_float()` gives the nearest float, and how points and
   fractions are printed.
 - Keys that aren't Ints, and that `keys_at` lists no key twice.
-- That a program which imports the package can be released. test/importers.sh releases the example
-  above, and a program that makes every call with four kinds of key.
+- The JSON's exact text, which texts are refused, and reading by `json.decode` or inside a record.
+- That a program which imports the package can be released, with no long search for a proof. The scripts
+  test/importers*.sh release the examples above, a program that makes every call with twelve kinds of
+  key, programs with `must` lines, and programs whose claims name calls that they don't make.
 - How long the edits, the queries, `apply` and the calls on ranges take, and that a zoom makes fewer
   than two new branches for each level of the tree. test/large.stet runs a hull with 200,000 corners,
   and zooms in on and expires half of them or more. test/scaling.stet compares the times of edits,

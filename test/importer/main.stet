@@ -1,5 +1,5 @@
 // A user's program that makes every call with several kinds of key, and has a claim of its own that
-// rests on the package's. test/importers.sh releases it in a new project.
+// rests on the package's. test/importers*.sh release it in new projects.
 
 must only panic explicitly
 
