@@ -112,10 +112,9 @@ is written, but JavaScript's `JSON.parse` rounds a coordinate that's beyond 2^53
 ## Releasing
 A program that imports the package can be released, whatever the type of its keys, with one limit.
 
-**A program that says `must not panic` is refused** if it edits a hull or asks about its shape. That
-line covers the package's code too, and forbids its calls of `panic` and its recursions, which "What's
-checked at run time" lists. **Write `must only panic explicitly` instead.** That works, and still has
-your own code's guards proved.
+**A program that says `must not panic` is refused.** That line covers the package's code too, and so
+forbids the calls of `panic` and the recursions that "What's checked at run time" lists. Write
+`must only panic explicitly` instead. That works, and still has your own code's guards proved.
 
 A program may say `must terminate`, whichever calls it makes. Your own claims may name any query, even
 one that the program never calls.
@@ -215,9 +214,9 @@ tree.
   fractions are printed.
 - Keys that aren't Ints, and that `keys_at` lists no key twice.
 - The JSON's exact text, which texts are refused, and reading by `json.decode` or inside a record.
-- That a program which imports the package can be released, with no long search for a proof. The scripts
-  test/importers*.sh release the examples above, a program that makes every call with twelve kinds of
-  key, programs with `must` lines, and programs whose claims name calls that they don't make.
+- That a program which imports the package can be released, with no long search for a proof. The
+  scripts test/importers*.sh release the examples above, a program that makes every call with twelve
+  kinds of key, programs with `must` lines, and programs whose claims name calls that they don't make.
 - How long the edits, the queries, `apply` and the calls on ranges take, and that a zoom makes fewer
   than two new branches for each level of the tree. test/large.stet runs a hull with 200,000 corners,
   and zooms in on and expires half of them or more. test/scaling.stet compares the times of edits,

@@ -1,8 +1,7 @@
 // Where a line crosses the hull.
 //
-// outline.stet says why the searches are `inline`. For the same reason, no function with a
-// `proved require` makes a Crossing or a Fraction: their claims wouldn't be confirmed, inline or
-// not.
+// outline.stet says why the searches are `inline`. That doesn't help a function that has a
+// `proved require` and makes a type with a claim, so none makes a Crossing or a Fraction.
 
 part proofs/exits
 
