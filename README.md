@@ -46,11 +46,11 @@ demo/main.stet follows a moving window of readings, and uses each kind of query.
 
 ## Calls
 "Left" and "counterclockwise" suppose that y grows upward. A key can be of any type that a Map takes,
-if it owns its data and can be copied. So use Text and not Str.
+if it owns its data and can be copied. That leaves out floats and Str, so use Text for a name.
 
 | Call | What it does |
 |-|-|
-| `insert(key, point)` | Puts the key at the point, moving it if it's in use, and returns a `Change`. |
+| `insert(key, point)` | Puts the key at the point, and returns a `Change`. A key that's in use moves, and the change is the net effect. |
 | `remove(key)` | Returns a `Change`, or none if there's no such key. A position stays until its last key is removed. |
 | `rename(key, new_key)` | Puts `new_key` at `key`'s position, and frees `key`. Returns a `Change`, or none if `key` isn't in use, and then nothing happens. Renaming a key to itself does nothing. |
 | `corners()` | Lists the corners counterclockwise from the leftmost (the lower, if two are). None is in line with its neighbors. There may be 0, 1 or 2. |
@@ -110,7 +110,8 @@ Reading fails if a coordinate is missing, has a fractional part or doesn't fit i
 is written, but JavaScript's `JSON.parse` rounds a coordinate that's beyond 2^53.
 
 ## Releasing
-A program that imports the package can be released, whatever the type of its keys, with one limit.
+A program that imports the package can be released, whatever the type of its keys. Its release needs no
+long search for the package's proofs, and has none to save. There's one limit.
 
 **A program that says `must not panic` is refused.** That line covers the package's code too, and so
 forbids the calls of `panic` and the recursions that "What's checked at run time" lists. Write
@@ -125,7 +126,8 @@ children's hulls. An edit repairs only the bridges along its path that it broke.
 edit takes O(log² n) time, plus O(log n) at most for each corner that comes or goes. (A move counts
 as an insert and then a removal.) A query takes O(log n), and `corners()` that much for each corner.
 `apply` sorts the list that it's given, unless the change is empty. `followed_by` reads all of both
-changes, so a running total gets slow if it grows to thousands of corners. Call `corners()` instead.
+changes, so a running total takes quadratic time, and gets slow if it grows to thousands of corners.
+Call `corners()` instead.
 
 A rename takes O(1), about 0.3 µs with a million points, however many of them its corner hides. If the
 new key was alone at another position, add the time of removing it from there.
