@@ -34,6 +34,17 @@ test "a position stays until its last key is removed" {
   expect hull.corners() == [] and hull.keys_at(at(1, 1)) == [] and hull.size() == 0
 }
 
+test "a copy is its own hull" {
+  var original = hull_of(square)
+  var duplicate = copy original
+  duplicate.remove(2)
+  original.insert(4, at(2, 9))
+  expect original.size() == 5
+  expect original.corners() == [at(0, 0), at(4, 0), at(4, 4), at(2, 9), at(0, 4)]
+  expect duplicate.size() == 3 and duplicate.corners() == [at(0, 0), at(4, 0), at(0, 4)]
+  expect duplicate.position_of(4) is none
+}
+
 data Sensor { site: Text, number: Int }
 
 test "a key may be a record" {
@@ -138,6 +149,15 @@ test "a move reports only its net effect" {
   expect hull.insert(4, at(9, -8)) == Change { exposed: [at(9, -8)], hidden: [at(9, -9)] }
 }
 
+test "two changes may cancel" {
+  var hull = hull_of(square)
+  first = hull.insert(4, at(9, -1))
+  second = hull.insert(4, at(2, 2))
+  expect first == Change { exposed: [at(9, -1)], hidden: [at(4, 0)] }
+  expect second == Change { exposed: [at(4, 0)], hidden: [at(9, -1)] }
+  expect json.encode(first.followed_by(second)) == `{"exposed":[],"hidden":[]}`
+}
+
 test "several edits' changes add up to one" (layout: Layout, cells: List<Cell>, steps: List<Step>) {
   var hull = hull_of(cells.map(cell => layout.place(cell))), total = Change {}
   before = hull.corners()
@@ -159,6 +179,12 @@ test "of two corners that are equally far, the left one is the farthest" {
   expect hull.farthest(at(0, 1)) == at(0, 4) and hull.farthest(at(1, 0)) == at(4, 4)
   expect hull.farthest(at(0, -1)) == at(4, 0) and hull.farthest(at(-1, 0)) == at(0, 0)
   expect hull_of([]).farthest(at(0, 1)) is none
+}
+
+test "a direction of no length fails, and says why" {
+  var message = ""
+  _ = hull_of(square).farthest(at(0, 0)) catch e { message = "{e}" }
+  expect message == "a direction or a line can't have a length of zero"
 }
 
 test "the farthest point matches the model's" (layout: Layout, cells: List<Cell>, toward: Cell) {
@@ -190,6 +216,15 @@ test "a crossing below zero keeps its sign, in lowest terms and as a float" {
   expect grazing.entry_point() == (x, x)
 }
 
+test "a crossing's fraction may be too large for an Int" {
+  hull = hull_of([at(least, 0), at(greatest, 0), at(greatest, 1)])
+  found = try hull.crossing(at(0, 0), at(0, 1))
+  expect found.entry is :edge(_) and "{found.entry_point()}" == "(0, 0)"
+  expect found.exit is :edge(_)
+  expect "{found.exit_point()}" == "(0, 9223372036854775808/18446744073709551615)"
+  expect found.exit_point().1.to_float() == 0.5
+}
+
 test "a line may miss, graze a corner or run along an edge" {
   hull = hull_of(square)
   expect hull.crossing(at(5, 0), at(5, 1)) is none
@@ -209,6 +244,30 @@ test "a crossing matches the model's" (layout: Layout, cells: List<Cell>, a: Cel
   }
 
   expect_same_crossing(hull_of(points), points, from, toward)
+}
+
+test "points in line make a segment, which a line may cross or run along" {
+  hull = hull_of([at(0, 0), at(2, 1), at(6, 3)])
+  expect hull.corners() == [at(0, 0), at(6, 3)]
+  expect hull.locate(at(4, 2)) == :boundary and hull.locate(at(8, 4)) == :outside
+
+  across = try hull.crossing(at(3, -5), at(3, 5))
+  expect across.entry == :edge(arrow(0, 0, 6, 3)) and across.exit == :edge(arrow(6, 3, 0, 0))
+  expect "{across.entry_point()} to {across.exit_point()}" == "(3, 3/2) to (3, 3/2)"
+  along = try hull.crossing(at(10, 5), at(8, 4))
+  expect along.entry == :corner(at(6, 3)) and along.exit == :corner(at(0, 0))
+}
+
+test "a hull of one point answers every query" {
+  only = at(2, 3)
+  hull = hull_of([only])
+  expect hull.farthest(at(-1, 7)) == only
+  expect hull.locate(only) == :boundary and hull.tangents(only) is none
+  expect hull.tangents(at(5, 5)) == Tangents { left: only, right: only }
+
+  through = try hull.crossing(at(0, 1), at(1, 2))
+  expect through.entry == :corner(only) and through.exit == :corner(only)
+  expect hull.crossing(at(0, 0), at(1, 1)) is none
 }
 
 fn expect_same_crossing(hull: Hull<Int>, points: [Point], from: Point, toward: Point) {
@@ -672,4 +731,10 @@ test "a reader accepts 1.0, unknown members and null lists, but no exponent or q
   expect json.decode_strict<Point>(`{"y":2,"z":0,"x":1}`) fails json.Error { .. }
   expect json.decode<Point>(each(`{"x":1e2,"y":0}`, `{"x":"1","y":0}`)) fails json.Error { .. }
   expect json.decode<Change>(`{"exposed":null}`) == Change {}
+}
+
+test "a decimal point is read only in .0, after 15 digits at most" {
+  expect json.decode<Point>(`{"x":999999999999999.0,"y":0}`) == at(999_999_999_999_999, 0)
+  text = each(`{"x":1000000000000000.0,"y":0}`, `{"x":1.00,"y":0}`)
+  expect json.decode<Point>(text) fails json.Error { .. }
 }
