@@ -1,16 +1,10 @@
 import json { Json }
-import math { tau }
-import random
 import ./model
-import ./samples { Cell, Layout, arrow, at }
-
-fn hull_of(points: [Point]) -> Hull<Int> {
-  var hull = Hull<Int>.new()
-  for key, point in points { hull.insert(key, point) }
-  hull
+import ./samples {
+  Cell, Layout, arrow, at, each_ragged_ring, fleet, fleet_corners, greatest, hull_of, least,
+  lettered, lettered_corners, middle_corners, square,
 }
-
-const square = [at(0, 0), at(4, 0), at(4, 4), at(0, 4)]
+import ./steps { End, Step }
 
 test "points inside the hull or along an edge aren't corners" {
   expect hull_of([at(2, 2), at(2, 0), at(0, 1)] + square + [at(4, 3)]).corners() == square
@@ -63,39 +57,11 @@ fn expect_exact(change: Change, before: List<Point>, after: List<Point>) {
   expect patched == after
 }
 
-type Name = Int where 0 <= it < 12
-type Step = insert(Name, Cell) | remove(Name) | rename(Name, Name) | remove_between(End, End)
-
 test "after any edits, the hull equals one built from scratch" (layout: Layout, steps: List<Step>) {
   var hull = Hull<Int>.new(), positions = Map<Int, Point>()
   for step in steps {
     before = hull.corners()
-    change = match step {
-      :insert(key, cell) => {
-        positions[key] = layout.place(cell)
-        hull.insert(key, layout.place(cell))
-      }
-      :remove(key) => {
-        report = hull.remove(key)
-        expect (report is none) == (positions.swap_remove(key) is none)
-        report else Change {}
-      }
-      :rename(key, new_key) => {
-        report = hull.rename(key, new_key)
-        expect (report is none) == (not positions.has(key))
-        if positions.swap_remove(key) is some(point) { positions[new_key] = point }
-        report else Change {}
-      }
-      :remove_between(from, to) => {
-        (low, high) = (from.x(layout), to.x(layout))
-        listed = hull.keys_between(low, high)
-        removal = hull.remove_between(low, high)
-        expect removal.keys == listed
-        positions.retain((_, point) => point.x < low or high < point.x)
-        removal.change
-      }
-    }
-
+    change = step.apply(layout, edit hull, edit positions)
     expect hull.corners() == model.corners(positions.values())
     expect_exact(change, before, hull.corners())
     expect hull.size() == positions.size
@@ -160,14 +126,10 @@ test "two changes may cancel" {
 
 test "several edits' changes add up to one" (layout: Layout, cells: List<Cell>, steps: List<Step>) {
   var hull = hull_of(cells.map(cell => layout.place(cell))), total = Change {}
+  var positions = copy hull.positions
   before = hull.corners()
   for step in steps {
-    total = total.followed_by(match step {
-      :insert(key, cell) => hull.insert(key, layout.place(cell))
-      :remove(key) => hull.remove(key) else Change {}
-      :rename(key, new_key) => hull.rename(key, new_key) else Change {}
-      :remove_between(from, to) => hull.remove_between(from.x(layout), to.x(layout)).change
-    })
+    total = total.followed_by(step.apply(layout, edit hull, edit positions))
   }
 
   expect_exact(total, before, hull.corners())
@@ -308,15 +270,13 @@ test "every query is right on every subset of a 3 by 3 grid" {
   }
 }
 
-// The generated tests' hulls are small. These have dozens of corners, with bridges hidden at depth.
 test "edits and queries are right on a ragged ring of points" {
-  var rng = random.new(each(0..4)), hull = Hull<Int>.new(), positions = Map<Int, Point>()
-  scale = each(1, 1 << 56)
+  var ring = each_ragged_ring(), hull = Hull<Int>.new(), positions = Map<Int, Point>()
   for _ in 0..300 {
     before = hull.corners()
-    key = rng.below(150)
-    point = near_circle(edit rng, scale)
-    change = if rng.below(4) > 0 {
+    key = ring.rng.below(150)
+    point = ring.point()
+    change = if ring.rng.below(4) > 0 {
       positions[key] = point
       hull.insert(key, point)
     } else {
@@ -327,17 +287,8 @@ test "edits and queries are right on a ragged ring of points" {
     corners = model.corners(positions.values())
     expect hull.corners() == corners
     expect_exact(change, before, corners)
-    expect_same_answers(hull, corners, near_circle(edit rng, scale), near_circle(edit rng, scale))
+    expect_same_answers(hull, corners, ring.point(), ring.point())
   }
-}
-
-// Most of these are about 100 from the origin, and a few stick out.
-fn near_circle(edit rng: random.Rng, scale: Int) -> Point {
-  radius = if rng.below(40) == 0 { 125.0 } else { 100.0 + rng.float() }
-  angle = rng.float() * tau
-  x = (radius * angle.cos()).to_int() else panic("it's at most 125")
-  y = (radius * angle.sin()).to_int() else panic("it's at most 125")
-  at(x * scale, y * scale)
 }
 
 fn expect_same_answers(hull: Hull<Int>, points: [Point], probe: Point, other: Point) {
@@ -348,33 +299,6 @@ fn expect_same_answers(hull: Hull<Int>, points: [Point], probe: Point, other: Po
 }
 
 // Ranges of x.
-
-const least = Int.min_value()
-const greatest = Int.max_value()
-
-fn lettered() -> Hull<Text> {
-  var hull = Hull<Text>.new()
-  for (key, x, y) in [
-    ("a", 0, 0),
-    ("b", 2, 3),
-    ("c", 2, 5),
-    ("d", 4, 1),
-    ("e", 4, 4),
-    ("f", 5, 7),
-    ("g", 6, 3),
-    ("h", 6, 3),
-    ("i", 8, 12),
-    ("j", 10, 0),
-    ("k", 3, 2),
-  ] {
-    hull.insert(key, at(x, y))
-  }
-
-  hull
-}
-
-const lettered_corners = [at(0, 0), at(10, 0), at(8, 12), at(2, 5)]
-const middle_corners = [at(2, 3), at(4, 1), at(6, 3), at(5, 7), at(2, 5)]
 
 test "a range has corners of its own" {
   hull = lettered()
@@ -483,13 +407,12 @@ test "a range may reach the ends of Int's range" {
 }
 
 test "ranges are removed exactly from a ragged ring of points" {
-  var rng = random.new(each(0..4))
-  scale = each(1, 1 << 56)
-  var points = List.filled_by(200, _ => near_circle(edit rng, scale)), hull = hull_of(points)
+  var ring = each_ragged_ring()
+  var points = List.filled_by(200, _ => ring.point()), hull = hull_of(points)
   while points.min() is some(first) {
     before = hull.corners()
-    low = if rng.below(2) == 0 { first.x } else { points[rng.below(points.size)].x }
-    high = low.saturating_add(rng.below(20) * scale)
+    low = if ring.rng.below(2) == 0 { first.x } else { points[ring.rng.below(points.size)].x }
+    high = low.saturating_add(ring.rng.below(20) * ring.scale)
     removal = hull.remove_between(low, high)
     expect removal.keys.map(((_, point)) => point) == model.in_range(points, low, high).sorted()
     points.retain(point => point.x < low or high < point.x)
@@ -504,12 +427,6 @@ test "a hull that's a constant can be asked about a range" {
   expect constant_hull.zoom(2, 6).corners() == middle_corners
 }
 
-// A range's ends are at a cell's x, or just beside it.
-data End { cell: Cell, nudge: Nudge }
-type Nudge = Int where -1 <= it <= 1
-
-fn End.x(self, layout: Layout) -> Int { layout.place(@cell).x.saturating_add(@nudge) }
-
 test "after any edits, a range answers as a new hull of its keys does" (
   layout: Layout,
   cells: List<Cell>,
@@ -518,14 +435,8 @@ test "after any edits, a range answers as a new hull of its keys does" (
   probes: (Cell, Cell),
 ) {
   var hull = hull_of(cells.map(cell => layout.place(cell)))
-  for step in steps {
-    match step {
-      :insert(key, cell) => hull.insert(key, layout.place(cell))
-      :remove(key) => hull.remove(key)
-      :rename(key, new_key) => hull.rename(key, new_key)
-      :remove_between(from, to) => hull.remove_between(from.x(layout), to.x(layout))
-    }
-  }
+  var positions = copy hull.positions
+  for step in steps { step.apply(layout, edit hull, edit positions) }
 
   (a, b) = (ends.0.x(layout), ends.1.x(layout))
   for (low, high) in [(a, b), (b, a), (least, a), (b, greatest)] {
@@ -534,13 +445,12 @@ test "after any edits, a range answers as a new hull of its keys does" (
 }
 
 test "every range of a ragged ring of points answers as a new hull does" {
-  var rng = random.new(each(0..4))
-  scale = each(1, 1 << 56)
-  var hull = hull_of(List.filled_by(150, _ => near_circle(edit rng, scale)))
+  var ring = each_ragged_ring()
+  var hull = hull_of(List.filled_by(150, _ => ring.point()))
   for _ in 0..100 {
-    hull.insert(rng.below(150), near_circle(edit rng, scale))
-    (a, b) = (near_circle(edit rng, scale), near_circle(edit rng, scale))
-    probe = at((rng.below(240) - 120) * scale, (rng.below(240) - 120) * scale)
+    hull.insert(ring.rng.below(150), ring.point())
+    (a, b) = (ring.point(), ring.point())
+    probe = at((ring.rng.below(240) - 120) * ring.scale, (ring.rng.below(240) - 120) * ring.scale)
     expect_same_range(hull, min(a.x, b.x), max(a.x, b.x), probe, a)
   }
 }
@@ -565,26 +475,6 @@ fn expect_same_range(hull: Hull<Int>, low: Int, high: Int, probe: Point, other: 
 }
 
 // Renaming.
-
-fn fleet() -> Hull<Text> {
-  var hull = Hull<Text>.new()
-  for (key, x, y) in [
-    ("a", 0, 0),
-    ("b", 8, 0),
-    ("c", 8, 6),
-    ("d", 0, 6),
-    ("e", 4, 9),
-    ("f", 4, 7),
-    ("g", 3, 2),
-    ("h", 3, 2),
-  ] {
-    hull.insert(key, at(x, y))
-  }
-
-  hull
-}
-
-const fleet_corners = [at(0, 0), at(8, 0), at(8, 6), at(4, 9), at(0, 6)]
 
 test "a renamed corner stays a corner, under its new key alone" {
   var hull = fleet()

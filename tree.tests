@@ -43,6 +43,18 @@ fn expect_bridges(lower: Arrow, upper: Arrow, left: List<Point>, right: List<Poi
   }
 }
 
+fn Section.joint_count(self) -> Int {
+  :joint(joint) = self else return 0
+  joint.left.joint_count() + joint.right.joint_count() + 1
+}
+
+// Twelve columns of twelve points, which sag in the middle.
+fn shuffled_columns(edit rng: random.Rng) -> List<Point> {
+  var points = List.filled_by(144, n => at(n / 12, n % 12 + (n / 12 - 6).pow(2) / 4))
+  rng.shuffle(edit points)
+  points
+}
+
 test "edits keep the tree ordered, balanced and bridged" (
   layout: Layout,
   start: Cell,
@@ -74,8 +86,7 @@ test "points that come in order make a shallow tree" {
 // Generated lists are short, so this is the test that reaches rotations high in a tree.
 test "a large tree stays sound while it's filled and emptied in any order" {
   var rng = random.new(each(1, 2, 3))
-  var points = List.filled_by(144, n => at(n / 12, n % 12 + (n / 12 - 6).pow(2) / 4))
-  rng.shuffle(edit points)
+  var points = shuffled_columns(edit rng)
   var tree = Tree.leaf(points[0])
   for count in 1..points.size {
     tree.insert(points[count])
@@ -89,16 +100,10 @@ test "a large tree stays sound while it's filled and emptied in any order" {
   }
 }
 
-fn Section.joint_count(self) -> Int {
-  :joint(joint) = self else return 0
-  joint.left.joint_count() + joint.right.joint_count() + 1
-}
-
 // The removals leave splits that aren't points, and each column straddles several splits.
 test "a section has just its range's points, joined by a few true bridges" {
   var rng = random.new(each(1, 2, 3))
-  var points = List.filled_by(144, n => at(n / 12, n % 12 + (n / 12 - 6).pow(2) / 4))
-  rng.shuffle(edit points)
+  var points = shuffled_columns(edit rng)
   var tree = Tree.leaf(points[0])
   for point in points[1..] { tree.insert(point) }
   for point in points.split_off(each(2, 12, 100)) { tree.remove(point) }
