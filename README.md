@@ -217,7 +217,7 @@ tree.
 - Keys that aren't Ints, and that `keys_at` lists no key twice.
 - The JSON's exact text, which texts are refused, and reading by `json.decode` or inside a record.
 - That a program which imports the package can be released, with no long search for a proof. The
-  scripts test/importers*.sh release the examples above, a program that makes every call with twelve
+  scripts test/importers-*.sh release the examples above, a program that makes every call with twelve
   kinds of key, programs with `must` lines, and programs whose claims name calls that they don't make.
 - How long the edits, the queries, `apply` and the calls on ranges take, and that a zoom makes fewer
   than two new branches for each level of the tree. test/large.stet runs a hull with 200,000 corners,

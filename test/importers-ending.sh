@@ -4,6 +4,7 @@
 
 one_corner 'must terminate' | release one-corner '[(0, 0)]'
 
-# This reaches each of the package's loops and recursions. test/importers.sh expects the same
+# This reaches each of the package's loops and recursions. test/importers-calls.sh expects the same
 # answers without the line.
-{ echo 'must terminate'; cat test/importer/main.stet; } | release every-call "$(answers 4)"
+{ echo 'must terminate'; cat test/importer/usual_keys.stet; } |
+  release usual-keys "$(answers_for Int Text bytes record)" every_call

@@ -1,27 +1,35 @@
-# What the scripts test/importers*.sh share. They release programs that import the package, each in a
-# new project, as its users would. Those releases check the generic code again, and don't get this
-# folder's proofs/found/, so they can fail where the package's own passes.
+# What the scripts test/importers-*.sh share. They release programs that import the package, each in
+# a new project, as its users would. Those releases check the generic code again, and don't get
+# this folder's proofs/found/, so they can fail where the package's own passes.
 set -eu
 
 package=$PWD
 work=$(mktemp -d)
 trap 'rm -rf "$work"' EXIT
 
-# Makes the project $1 of the program on standard input, and goes into it.
+# Copies a program to standard output, with the import that it would have in a user's project.
+as_importer() { sed 's|^import hull|import local/hull|'; }
+
+# Makes the project $1, and goes into it. Its main.stet is the program on standard input, and the
+# other arguments name the modules in test/importer/ that it imports.
 enter() {
-  sed 's|^import hull|import local/hull|' > "$work/main.stet"
   stet new "$work/$1" tool empty > /dev/null
   cd "$work/$1"
-  mv ../main.stet src/main.stet
+  as_importer > src/main.stet
+  shift
+  for module; do as_importer < "$package/test/importer/$module.stet" > "src/$module.stet"; done
   stet add "$package" local/hull
 }
 
-# Releases the program on standard input in the project $1, and checks that it prints $2.
+# Releases the program on standard input in the project $1, and checks that it prints $2. The other
+# arguments name its modules.
 release() (
-  enter "$1"
+  project=$1 expected=$2
+  shift 2
+  enter "$project" "$@"
   stet release --fresh  # A user doesn't have this machine's cache of proofs.
   out/main > printed
-  printf '%s\n' "$2" | diff - printed
+  printf '%s\n' "$expected" | diff - printed
 
   # A proof that only passes after a long search here may not pass in another user's program.
   if [ -e proofs/found ]; then
@@ -30,11 +38,10 @@ release() (
   fi
 )
 
-# Prints what test/importer/main.stet does if it's given $1 kinds of key.
-answers() {
-  for _ in $(seq "$1"); do
-    echo '[(0, 0), (4, 2)] (4, 2) (0, 0) (6/7, 3/7) 0.86 true true true true 1 boundary' \
-      '[(4, 2)] (4, 2) outside true true true true true true'
+# Prints what every_call.stet should, for each kind of key that's named.
+answers_for() {
+  for kind; do
+    while read -r answer; do echo "$kind: $answer"; done < "$package/test/importer/answers.txt"
   done
 }
 

@@ -1,5 +1,0 @@
-#!/bin/sh
-# Releases a program that makes every call.
-. test/importer/release.sh
-
-release every-call "$(answers 4)" < test/importer/main.stet
