@@ -1,12 +1,11 @@
-// A user's program whose claims name every query, though it makes none of those calls.
-// test/importers-claims.sh adds one call at a time to its `main`.
+// A user's module whose claims name every query, though it makes none of those calls.
 
 import hull { Hull, Point }
 
 const origin = Point { x: 0, y: 0 }
 const up = Point { x: 0, y: 1 }
 
-fn is_at(points: Hull<Int>, key: Int, point: Point) -> Bool {
+pub fn is_at(points: Hull<Int>, key: Int, point: Point) -> Bool {
   claim if result and points.keys_at(point) returns keys { keys.has(key) }
   claim if result and points.keys_between(point.x, point.x) returns keys { keys.has((key, point)) }
   claim if result and points.corners() returns ring { not ring.is_empty() }
@@ -32,9 +31,4 @@ fn is_at(points: Hull<Int>, key: Int, point: Point) -> Bool {
   }
 
   points.position_of(key) == point
-}
-
-fn main() {
-  points = Hull<Int>.new()
-  Console.print("{is_at(points, 1, origin)}")
 }
