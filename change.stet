@@ -30,8 +30,8 @@ pub fn Change.followed_by(self, next: Change) -> Change {
         or (next.hidden.has(point) and not @exposed.has(point)))
   }
 
-  claim if are_apart(@exposed, next.exposed) { are_distinct(result.exposed) }
-  claim if are_apart(@hidden, next.hidden) { are_distinct(result.hidden) }
+  claim if are_all_distinct(@exposed, next.exposed) { are_distinct(result.exposed) }
+  claim if are_all_distinct(@hidden, next.hidden) { are_distinct(result.hidden) }
 
   Change {
     exposed: without(@exposed, next.hidden) + without(next.exposed, @hidden),
@@ -112,6 +112,6 @@ pub spec fn Change.leads(self, before: [Point], after: [Point]) -> Bool {
 }
 
 // Whether no point is listed twice, in either list or across the two.
-spec fn are_apart(a: [Point], b: [Point]) -> Bool {
+spec fn are_all_distinct(a: [Point], b: [Point]) -> Bool {
   are_distinct(a) and are_distinct(b) and every point in a { not b.has(point) }
 }

@@ -9,7 +9,8 @@ import big { Integer }
 import ./geometry { Arrow, Point, big_cross, cross, leftness }
 import ./outline { chain_along, end_of, first_edge, has_edge_into, is_as_far_right, rightmost }
 import ./tree {
-  Tree, View, corner_is_not_passed, crosses_are_related, edge_leaves_corner, in_order, join,
+  Tree, View, corner_is_not_passed, crosses_are_related, edge_leaves_corner, turn_is_transitive,
+  arrow,
 }
 
 // A place on the boundary: a corner, or somewhere strictly between an edge's ends. Edges point
@@ -21,9 +22,9 @@ pub inline fn find(view: any View, line: Arrow) -> (Contact, Contact)? {
   spec tree = view.tree()
   proved require tree.is_sound() and tree.is_layered() and line.from != line.to
   claim if result is some((entry, exit)) {
-    is_exit(tree, line, exit) and is_exit(tree, join(line.to, line.from), entry)
+    is_exit(tree, line, exit) and is_exit(tree, arrow(line.to, line.from), entry)
   } else {
-    is_all_left(tree, line) or is_all_left(tree, join(line.to, line.from))
+    is_all_left(tree, line) or is_all_left(tree, arrow(line.to, line.from))
   }
 
   backward = Arrow { from: line.to, to: line.from }
@@ -93,7 +94,7 @@ pub spec fn meets_line_by(line: Arrow, mark: Point, a: Point, b: Point) -> Bool 
     return if line.from < line.to { a <= mark } else { mark <= a }
   }
 
-  not (leftness(line, a) < 0 < leftness(line, b)) or leftness(join(a, b), mark) <= 0
+  not (leftness(line, a) < 0 < leftness(line, b)) or leftness(arrow(a, b), mark) <= 0
 }
 
 pub spec fn is_all_left(tree: Tree, line: Arrow) -> Bool {

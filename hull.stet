@@ -15,7 +15,7 @@ import ./crossing { coordinates, divided, is_at, is_cut }
 import ./geometry { leftness }
 import ./outline
 import ./places { Places, is_report }
-import ./tree { Section, Tree, allows, are_distinct, join, section_of }
+import ./tree { Section, Tree, allows, are_distinct, arrow, section_of }
 
 pub type Point = geometry.Point
 pub type Arrow = geometry.Arrow

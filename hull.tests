@@ -4,7 +4,8 @@
 import ./checks { expect_exact, expect_same_answers, expect_same_crossing }
 import ./model
 import ./samples {
-  Cell, Layout, arrow, at, each_ragged_ring, fleet, fleet_corners, greatest, hull_of, least, square,
+  Cell, Layout, arrow_at, at, each_ragged_ring, fleet, fleet_corners, greatest, hull_of, least,
+  square,
 }
 import ./steps { Step }
 
@@ -119,7 +120,7 @@ test "the farthest point matches the model's" (layout: Layout, cells: List<Cell>
 
 test "a line cuts two edges, at exact fractions" {
   found = try hull_of(square).crossing(at(-1, 1), at(5, 2))
-  expect found.entry == :edge(arrow(0, 4, 0, 0)) and found.exit == :edge(arrow(4, 0, 4, 4))
+  expect found.entry == :edge(arrow_at(0, 4, 0, 0)) and found.exit == :edge(arrow_at(4, 0, 4, 4))
   expect "{found.entry_point()} to {found.exit_point()}" == "(0, 7/6) to (4, 11/6)"
   expect found.exit_point().1.to_float() == 11.0 / 6.0
 }
@@ -172,7 +173,7 @@ test "points in line make a segment, which a line may cross or run along" {
   expect hull.locate(at(4, 2)) == :boundary and hull.locate(at(8, 4)) == :outside
 
   across = try hull.crossing(at(3, -5), at(3, 5))
-  expect across.entry == :edge(arrow(0, 0, 6, 3)) and across.exit == :edge(arrow(6, 3, 0, 0))
+  expect across.entry == :edge(arrow_at(0, 0, 6, 3)) and across.exit == :edge(arrow_at(6, 3, 0, 0))
   expect "{across.entry_point()} to {across.exit_point()}" == "(3, 3/2) to (3, 3/2)"
   along = try hull.crossing(at(10, 5), at(8, 4))
   expect along.entry == :corner(at(6, 3)) and along.exit == :corner(at(0, 0))

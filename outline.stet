@@ -12,7 +12,7 @@ import ./geometry {
 import ./tree {
   Branch, Chain, Tree, View, allows, are_distinct, chain_is_spliced, corner_is_not_passed,
   corner_is_point, crosses_are_related, edge_joins_corners, edge_leaves_corner, end_is_corner,
-  extreme_is_corner, goes_around_once, has_edge_after, has_edge_before, in_order, join,
+  extreme_is_corner, goes_around_once, has_edge_after, has_edge_before, turn_is_transitive, arrow,
   point_past_end_is_outside, spanned_point_is_allowed,
 }
 
@@ -101,7 +101,7 @@ fn corners_between(view: any View, start: Point, end: Point) -> List<Point> {
   proved require tree.is_sound() and tree.is_corner(start) and tree.is_corner(end)
   claim are_distinct(result)
   claim every point: Point {
-    result.has(point) == (tree.is_corner(point) and is_cut_off(point, join(start, end)))
+    result.has(point) == (tree.is_corner(point) and is_cut_off(point, arrow(start, end)))
   }
 
   var found = List<Point>(), at = start
@@ -140,7 +140,7 @@ fn corners_between(view: any View, start: Point, end: Point) -> List<Point> {
 
   _ = found.pop()  // That's `end` itself.
   prove every point: Point {
-    found.has(point) == (tree.is_corner(point) and is_cut_off(point, join(start, end)))
+    found.has(point) == (tree.is_corner(point) and is_cut_off(point, arrow(start, end)))
   } by {
     if tree.is_corner(point) { arc_is_outside_chord(tree, diagonal, start, point, end) }
   }
@@ -166,7 +166,7 @@ pub inline fn locate(view: any View, point: Point) -> Location {
   claim (result == :inside) == tree.surrounds(point)
 
   if view.point() is some(only) {
-    prove tree.has_edge(join(only, only))
+    prove tree.has_edge(arrow(only, only))
     return if only == point { :boundary } else { :outside }
   }
 
@@ -224,7 +224,7 @@ pub inline fn tangents(view: any View, point: Point) -> Tangents? {
 pub spec fn are_tangents(tree: Tree, viewer: Point, seen: Tangents) -> Bool {
   tree.is_corner(seen.left) and tree.is_corner(seen.right) and every point: Point {
     if tree.has(point) {
-      allows(point, join(seen.left, viewer)) and allows(point, join(viewer, seen.right))
+      allows(point, arrow(seen.left, viewer)) and allows(point, arrow(viewer, seen.right))
     }
   }
 }
@@ -247,7 +247,7 @@ pub inline fn rightmost(view: any View, heading: Arrow) -> Point {
 // Whether a corner is farther to the right of a heading than a point is, or else as far, and at
 // least as far along it.
 pub spec fn is_as_far_right(corner: Point, point: Point, heading: Arrow) -> Bool {
-  lead = cross(heading, join(corner, point))
+  lead = cross(heading, arrow(corner, point))
   lead > 0 or (lead == 0 and not chain_along(heading).precedes(corner, point))
 }
 

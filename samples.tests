@@ -10,7 +10,7 @@ pub const greatest = Int.max_value()
 
 pub fn at(x: Int, y: Int) -> Point { Point { x, y } }
 
-pub fn arrow(x0: Int, y0: Int, x1: Int, y1: Int) -> Arrow {
+pub fn arrow_at(x0: Int, y0: Int, x1: Int, y1: Int) -> Arrow {
   Arrow { from: at(x0, y0), to: at(x1, y1) }
 }
 

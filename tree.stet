@@ -266,7 +266,8 @@ fn find_bridge<V: View>(chain: Chain, near: V, split: Point, far: V) -> Arrow {
   spec second = far.tree()
 
   // As a `proved require`, this would stop the release of an importer that says `must terminate`.
-  spec applies = first.is_sound() and second.is_sound() and are_apart(chain, first, split, second)
+  spec applies =
+    first.is_sound() and second.is_sound() and are_separated(chain, first, split, second)
   decreases first.depth() + second.depth()
   claim if applies { is_bridge(result, first, second) } by {
     near_second_is_covered(chain, first, split, second, result)
@@ -345,17 +346,17 @@ pub spec fn Tree.is_sound(self) -> Bool {
   :branch(branch) = self else return true
   branch.left.is_sound()
     and branch.right.is_sound()
-    and are_apart(:lower, branch.left, branch.split, branch.right)
+    and are_separated(:lower, branch.left, branch.split, branch.right)
     and is_bridge(branch.lower, branch.left, branch.right)
     and is_bridge(branch.upper, branch.right, branch.left)
 }
 
 spec fn can_join(left: Tree, split: Point, right: Tree) -> Bool {
-  left.is_sound() and right.is_sound() and are_apart(:lower, left, split, right)
+  left.is_sound() and right.is_sound() and are_separated(:lower, left, split, right)
 }
 
 // Whether the chain passes all of `first`, then the split, and then all of `second`.
-spec fn are_apart(chain: Chain, first: Tree, split: Point, second: Tree) -> Bool {
+spec fn are_separated(chain: Chain, first: Tree, split: Point, second: Tree) -> Bool {
   (every point: Point {
     if first.has(point) { (point <= split) == (chain == :lower) }
   })

@@ -3,8 +3,8 @@
 import ./checks { expect_exact, expect_same_answers }
 import ./model
 import ./samples {
-  Cell, Layout, arrow, at, each_ragged_ring, greatest, hull_of, least, lettered, lettered_corners,
-  middle_corners,
+  Cell, Layout, arrow_at, at, each_ragged_ring, greatest, hull_of, least, lettered,
+  lettered_corners, middle_corners,
 }
 import ./steps { End, Step }
 
@@ -51,7 +51,7 @@ test "a range's farthest points, locations and tangents ignore the points outsid
 test "a line crosses a range's own edges" {
   hull = lettered()
   level = try hull.zoom(2, 6).crossing(at(0, 6), at(1, 6))
-  expect level.entry == :edge(arrow(5, 7, 2, 5)) and level.exit == :edge(arrow(6, 3, 5, 7))
+  expect level.entry == :edge(arrow_at(5, 7, 2, 5)) and level.exit == :edge(arrow_at(6, 3, 5, 7))
   expect "{level.entry_point()} to {level.exit_point()}" == "(7/2, 6) to (21/4, 6)"
   upright = try hull.zoom(2, 6).crossing(at(2, 0), at(2, 1))
   expect upright.entry == :corner(at(2, 3)) and upright.exit == :corner(at(2, 5))

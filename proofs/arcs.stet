@@ -17,12 +17,12 @@ proof fn turns_left(tree: Tree, chain: Chain, a: Point, corner: Point, c: Point)
 
   require tree.is_sound(), tree.has(a), tree.has(c)
 
-  claim if applies { leftness(join(a, corner), c) > 0 }
+  claim if applies { leftness(arrow(a, corner), c) > 0 }
 
   if applies {
     has_edge_after(tree, chain, a, corner, c)
     edge = tree.edge_after(chain, corner)
-    in_order(chain, join(a, corner), edge, join(corner, c))
+    turn_is_transitive(chain, arrow(a, corner), edge, arrow(corner, c))
   }
 }
 
@@ -51,7 +51,7 @@ proof fn listed_corners_turn_left(tree: Tree, diagonal: Arrow, a: Point, b: Poin
   require tree.is_sound(), is_diagonal(tree, diagonal)
   require tree.is_corner(a), tree.is_corner(b), tree.is_corner(c)
 
-  claim if applies { leftness(join(a, b), c) > 0 }
+  claim if applies { leftness(arrow(a, b), c) > 0 }
 
   if applies {
     diagonal_parts_chains(tree, diagonal, a)
@@ -98,12 +98,12 @@ proof fn arc_is_outside_chord(
   corner: Point,
   end: Point,
 ) {
-  spec side = leftness(join(start, end), corner)
+  spec side = leftness(arrow(start, end), corner)
 
   require tree.is_sound(), is_diagonal(tree, diagonal)
   require tree.is_corner(start), tree.is_corner(corner), tree.is_corner(end)
 
-  claim is_on_arc(diagonal, start, corner, end) == is_cut_off(corner, join(start, end))
+  claim is_on_arc(diagonal, start, corner, end) == is_cut_off(corner, arrow(start, end))
   claim (side == 0) == (start == end or corner == start or corner == end)
 
   listed_corners_turn_left(tree, diagonal, start, corner, end)
@@ -154,23 +154,25 @@ proof fn pass_is_arc(
 proof fn walk_is_in_order(tree: Tree, ring: [Point], turn_at: Int) {
   require 0 < turn_at < ring.size - 1
 
-  spec diagonal = join(ring[0], ring[turn_at])
+  spec diagonal = arrow(ring[0], ring[turn_at])
 
   require tree.is_sound(), is_diagonal(tree, diagonal), ring[ring.size - 1] == ring[0]
-  require every i in 0..turn_at { tree.has_edge_on(:lower, join(ring[i], ring[i + 1])) }
-  require every i in turn_at..ring.size - 1 { tree.has_edge_on(:upper, join(ring[i], ring[i + 1])) }
+  require every i in 0..turn_at { tree.has_edge_on(:lower, arrow(ring[i], ring[i + 1])) }
+  require every i in turn_at..ring.size - 1 {
+    tree.has_edge_on(:upper, arrow(ring[i], ring[i + 1]))
+  }
 
   claim is_listed_by(diagonal, ring[..ring.size - 1])
 
   prove every i in 0..turn_at { leftness(diagonal, ring[i]) <= 0 and tree.has(ring[i]) } by {
-    edge_joins_corners(tree, :lower, join(ring[i], ring[i + 1]))
+    edge_joins_corners(tree, :lower, arrow(ring[i], ring[i + 1]))
     diagonal_parts_chains(tree, diagonal, ring[i])
   }
 
   prove every i in turn_at + 1..ring.size - 1 {
     leftness(diagonal, ring[i]) > 0 and tree.has(ring[i])
   } by {
-    edge_joins_corners(tree, :upper, join(ring[i], ring[i + 1]))
+    edge_joins_corners(tree, :upper, arrow(ring[i], ring[i + 1]))
     diagonal_parts_chains(tree, diagonal, ring[i])
   }
 

@@ -8,7 +8,15 @@ spec fn runs(chain: Chain, x: Int, y: Int) -> Bool {
 }
 
 // Such vectors span less than half a circle, so "points to the left of" puts them in order.
-proof fn vectors_in_order(chain: Chain, ux: Int, uy: Int, vx: Int, vy: Int, wx: Int, wy: Int) {
+proof fn vector_turn_is_transitive(
+  chain: Chain,
+  ux: Int,
+  uy: Int,
+  vx: Int,
+  vy: Int,
+  wx: Int,
+  wy: Int,
+) {
   require runs(chain, ux, uy), runs(chain, vx, vy), runs(chain, wx, wy)
   require ux * vy - uy * vx >= 0, vx * wy - vy * wx >= 0
   claim ux * wy - uy * wx >= 0
@@ -18,14 +26,14 @@ proof fn vectors_in_order(chain: Chain, ux: Int, uy: Int, vx: Int, vy: Int, wx: 
   prove (ux * wy - uy * wx) * vx == (ux * vy - uy * vx) * wx + (vx * wy - vy * wx) * ux
 }
 
-pub proof fn in_order(chain: Chain, u: Arrow, v: Arrow, w: Arrow) {
+pub proof fn turn_is_transitive(chain: Chain, u: Arrow, v: Arrow, w: Arrow) {
   require chain.precedes(u.from, u.to), chain.precedes(v.from, v.to), chain.precedes(w.from, w.to)
   claim if cross(u, v) >= 0 and cross(v, w) >= 0 { cross(u, w) >= 0 }
   claim if cross(u, v) > 0 and cross(v, w) >= 0 { cross(u, w) > 0 }
   claim if cross(u, v) >= 0 and cross(v, w) > 0 { cross(u, w) > 0 }
 
   if cross(u, v) >= 0 and cross(v, w) >= 0 {
-    vectors_in_order(
+    vector_turn_is_transitive(
       chain,
       u.to.x - u.from.x,
       u.to.y - u.from.y,
@@ -42,16 +50,16 @@ pub proof fn crosses_are_related(a: Arrow, b: Arrow, c: Arrow, d: Arrow) {
   claim cross(a, b) * cross(c, d) == cross(a, c) * cross(b, d) - cross(a, d) * cross(b, c)
 }
 
-pub spec fn join(from: Point, to: Point) -> Arrow { Arrow { from, to } }
+pub spec fn arrow(from: Point, to: Point) -> Arrow { Arrow { from, to } }
 
 // A point that's on or above a chord is on or above any line that the chord's ends are.
 proof fn above_chord(chain: Chain, line: Arrow, a: Point, q: Point, c: Point) {
   require chain.precedes(line.from, line.to), chain.precedes(a, q), chain.precedes(q, c)
-  require leftness(line, a) >= 0, leftness(line, c) >= 0, leftness(join(a, c), q) >= 0
+  require leftness(line, a) >= 0, leftness(line, c) >= 0, leftness(arrow(a, c), q) >= 0
   claim leftness(line, q) >= 0
   claim if leftness(line, a) > 0 or leftness(line, c) > 0 { leftness(line, q) > 0 }
 
-  in_order(chain, join(q, c), join(a, q), line)
+  turn_is_transitive(chain, arrow(q, c), arrow(a, q), line)
 }
 
 // In the next four, `edge` is a child's own bridge, and `bridge` is the one that was found after
@@ -63,7 +71,7 @@ proof fn after_hidden_edge(chain: Chain, edge: Arrow, c: Point, bridge: Arrow, q
   require leftness(edge, c) <= 0, allows(q, edge), allows(edge.from, bridge), allows(c, bridge)
   claim allows(q, bridge)
 
-  in_order(chain, join(edge.from, c), edge, join(edge.from, q))
+  turn_is_transitive(chain, arrow(edge.from, c), edge, arrow(edge.from, q))
   above_chord(chain, bridge, edge.from, q, c)
 }
 
@@ -73,7 +81,7 @@ proof fn before_hidden_edge(chain: Chain, edge: Arrow, b: Point, bridge: Arrow, 
   require leftness(edge, b) <= 0, allows(q, edge), allows(edge.to, bridge), allows(b, bridge)
   claim allows(q, bridge)
 
-  in_order(chain, join(q, edge.to), edge, join(b, edge.to))
+  turn_is_transitive(chain, arrow(q, edge.to), edge, arrow(b, edge.to))
   above_chord(chain, bridge, b, q, edge.to)
 }
 
@@ -83,8 +91,8 @@ proof fn before_kept_edge(chain: Chain, edge: Arrow, bridge: Arrow, q: Point) {
   require leftness(edge, bridge.to) > 0, allows(q, edge), allows(edge.to, bridge)
   claim leftness(bridge, q) > 0
 
-  in_order(chain, edge, join(edge.to, bridge.to), bridge)
-  in_order(chain, join(q, edge.to), edge, bridge)
+  turn_is_transitive(chain, edge, arrow(edge.to, bridge.to), bridge)
+  turn_is_transitive(chain, arrow(q, edge.to), edge, bridge)
 }
 
 proof fn after_kept_edge(chain: Chain, edge: Arrow, bridge: Arrow, q: Point) {
@@ -93,8 +101,8 @@ proof fn after_kept_edge(chain: Chain, edge: Arrow, bridge: Arrow, q: Point) {
   require leftness(edge, bridge.from) > 0, allows(q, edge), allows(edge.from, bridge)
   claim leftness(bridge, q) > 0
 
-  in_order(chain, bridge, join(bridge.from, edge.from), edge)
-  in_order(chain, bridge, edge, join(edge.from, q))
+  turn_is_transitive(chain, bridge, arrow(bridge.from, edge.from), edge)
+  turn_is_transitive(chain, bridge, edge, arrow(edge.from, q))
 }
 
 // Past the point where two lines meet, the steeper is above the other, and before it, it's below.
@@ -106,7 +114,7 @@ proof fn beside_meeting(chain: Chain, u: Arrow, v: Arrow, split: Point, q: Point
 
   // (x, y) leads from the meeting point to q, scaled by `whole`.
   whole = cross(u, v)
-  part = cross(join(u.from, v.from), v)
+  part = cross(arrow(u.from, v.from), v)
   ux = u.to.x - u.from.x
   uy = u.to.y - u.from.y
   vx = v.to.x - v.from.x
@@ -117,9 +125,9 @@ proof fn beside_meeting(chain: Chain, u: Arrow, v: Arrow, split: Point, q: Point
   prove vx * y - vy * x == leftness(v, q) * whole
   prove if q <= split { runs(:upper, x, y) } else { runs(:lower, x, y) }
   if (q <= split) != (chain == :lower) {
-    if leftness(v, q) >= 0 { vectors_in_order(chain, ux, uy, vx, vy, x, y) }
+    if leftness(v, q) >= 0 { vector_turn_is_transitive(chain, ux, uy, vx, vy, x, y) }
   } else if leftness(u, q) >= 0 {
-    vectors_in_order(chain, -x, -y, ux, uy, vx, vy)
+    vector_turn_is_transitive(chain, -x, -y, ux, uy, vx, vy)
   }
 }
 
@@ -127,7 +135,7 @@ proof fn beside_meeting(chain: Chain, u: Arrow, v: Arrow, split: Point, q: Point
 proof fn along_chain(chain: Chain, branch: Branch) {
   require Tree.branch(branch).is_sound()
   claim branch.first(chain).is_sound() and branch.second(chain).is_sound()
-  claim are_apart(chain, branch.first(chain), branch.split, branch.second(chain))
+  claim are_separated(chain, branch.first(chain), branch.split, branch.second(chain))
   claim is_bridge(branch.bridge(chain), branch.first(chain), branch.second(chain))
   claim chain.precedes(branch.bridge(chain).from, branch.bridge(chain).to)
   claim every point: Point {
@@ -139,7 +147,7 @@ proof fn along_chain(chain: Chain, branch: Branch) {
 // A tree's own bridge, or for a leaf, an arrow from its point to itself.
 spec fn top_edge(chain: Chain, tree: Tree) -> Arrow {
   match tree {
-    :leaf(point) => join(point, point)
+    :leaf(point) => arrow(point, point)
     :branch(branch) => branch.bridge(chain)
   }
 }
@@ -157,7 +165,7 @@ proof fn near_second_is_covered(
   second: Tree,
   bridge: Arrow,
 ) {
-  require first.is_sound(), second.is_sound(), are_apart(chain, first, split, second)
+  require first.is_sound(), second.is_sound(), are_separated(chain, first, split, second)
   claim if first is :branch(near)
       and leftness(near.bridge(chain), top_edge(chain, second).from) <= 0
       and is_bridge(bridge, near.first(chain), second) {
@@ -184,7 +192,7 @@ proof fn far_first_is_covered(
   second: Tree,
   bridge: Arrow,
 ) {
-  require first.is_sound(), second.is_sound(), are_apart(chain, first, split, second)
+  require first.is_sound(), second.is_sound(), are_separated(chain, first, split, second)
   claim if second is :branch(far)
       and leftness(far.bridge(chain), top_edge(chain, first).to) <= 0
       and is_bridge(bridge, first, far.second(chain)) {
@@ -211,7 +219,7 @@ proof fn near_first_is_covered(
   second: Tree,
   bridge: Arrow,
 ) {
-  require first.is_sound(), are_apart(chain, first, split, second)
+  require first.is_sound(), are_separated(chain, first, split, second)
   claim if first is :branch(near)
       and is_left_of(second, near.bridge(chain))
       and is_bridge(bridge, near.second(chain), second) {
@@ -237,7 +245,7 @@ proof fn far_second_is_covered(
   second: Tree,
   bridge: Arrow,
 ) {
-  require second.is_sound(), are_apart(chain, first, split, second)
+  require second.is_sound(), are_separated(chain, first, split, second)
   claim if second is :branch(far)
       and is_left_of(first, far.bridge(chain))
       and is_bridge(bridge, first, far.first(chain)) {
@@ -262,7 +270,7 @@ proof fn one_edge_is_kept(chain: Chain, first: Tree, split: Point, second: Tree)
   spec v = top_edge(chain, second)
 
   require first is :branch(_), second is :branch(_)
-  require first.is_sound(), second.is_sound(), are_apart(chain, first, split, second)
+  require first.is_sound(), second.is_sound(), are_separated(chain, first, split, second)
   require leftness(u, v.from) > 0, leftness(v, u.to) > 0
 
   claim if meeting_is_by(u, v, split) == (chain == :lower) {
@@ -272,7 +280,7 @@ proof fn one_edge_is_kept(chain: Chain, first: Tree, split: Point, second: Tree)
   }
 
   if second is :branch(far) { along_chain(chain, far) }
-  in_order(chain, u, join(u.to, v.from), v)
+  turn_is_transitive(chain, u, arrow(u.to, v.from), v)
   if meeting_is_by(u, v, split) == (chain == :lower) {
     prove every q: Point {
       if second.has(q) { leftness(u, q) > 0 }

@@ -61,8 +61,8 @@ proof fn edge_before_bridge(chain: Chain, edge: Arrow, bridge: Arrow, q: Point) 
   require allows(edge.from, bridge), allows(bridge.from, edge), allows(q, bridge)
   claim leftness(edge, q) > 0
 
-  in_order(chain, edge, join(edge.from, bridge.from), bridge)
-  in_order(chain, edge, bridge, join(bridge.from, q))
+  turn_is_transitive(chain, edge, arrow(edge.from, bridge.from), bridge)
+  turn_is_transitive(chain, edge, bridge, arrow(bridge.from, q))
 }
 
 proof fn edge_after_bridge(chain: Chain, edge: Arrow, bridge: Arrow, q: Point) {
@@ -71,8 +71,8 @@ proof fn edge_after_bridge(chain: Chain, edge: Arrow, bridge: Arrow, q: Point) {
   require allows(edge.to, bridge), allows(bridge.to, edge), allows(q, bridge)
   claim leftness(edge, q) > 0
 
-  in_order(chain, bridge, join(bridge.to, edge.to), edge)
-  in_order(chain, join(q, bridge.to), bridge, edge)
+  turn_is_transitive(chain, bridge, arrow(bridge.to, edge.to), edge)
+  turn_is_transitive(chain, arrow(q, bridge.to), bridge, edge)
 }
 
 proof fn first_keeps_edge(chain: Chain, branch: Branch, edge: Arrow) {

@@ -8,7 +8,7 @@ spec fn edge_leaving(tree: Tree, corner: Point) -> Arrow {
   } else if not tree.has_none_after(:upper, corner) {
     tree.edge_after(:upper, corner)
   } else {
-    join(corner, corner)
+    arrow(corner, corner)
   }
 }
 
@@ -43,7 +43,7 @@ pub proof fn corner_is_not_on_edge(tree: Tree, edge: Arrow, corner: Point) {
 
   edge_leaves_corner(tree, edge)
   corners_are_points(tree)
-  diagonal = join(start_of(tree.view(), :lower), end_of(tree.view(), :lower))
+  diagonal = arrow(start_of(tree.view(), :lower), end_of(tree.view(), :lower))
   arc_is_outside_chord(tree, diagonal, edge.from, corner, edge.to)
 }
 
@@ -113,7 +113,7 @@ proof fn outside_point_cuts_off(
   seen: Tangents,
   corner: Point,
 ) {
-  spec chord = join(seen.left, seen.right)
+  spec chord = arrow(seen.left, seen.right)
 
   require tree.is_sound(), is_grown(grown, tree, point), not tree.has(point)
   require are_tangents(tree, point, seen)
@@ -122,14 +122,14 @@ proof fn outside_point_cuts_off(
     == (corner == point or (tree.is_corner(corner) and not is_cut_off(corner, chord)))
 
   corners_are_points(tree)
-  edge_leaves_corner(grown, join(seen.left, point))
-  edge_leaves_corner(grown, join(point, seen.right))
+  edge_leaves_corner(grown, arrow(seen.left, point))
+  edge_leaves_corner(grown, arrow(point, seen.right))
   if corner != point and not chord.has_end(corner) {
     if grown.is_corner(corner) {
       corner_was_corner(grown, tree, point, corner)
 
       // In the new hull, the corner comes after the point's neighbors.
-      diagonal = join(start_of(grown.view(), :lower), end_of(grown.view(), :lower))
+      diagonal = arrow(start_of(grown.view(), :lower), end_of(grown.view(), :lower))
       arc_is_outside_chord(grown, diagonal, seen.left, corner, point)
       arc_is_outside_chord(grown, diagonal, point, corner, seen.right)
       arc_is_outside_chord(grown, diagonal, seen.left, corner, seen.right)
@@ -145,24 +145,25 @@ proof fn outside_point_cuts_off(
 proof fn edge_is_out_of_sight(edge: Arrow, left: Point, viewer: Point, right: Point) {
   spec corner = edge.from
 
-  require leftness(join(left, right), corner) > 0, allows(left, edge), allows(right, edge)
-  require allows(corner, join(left, viewer)), allows(right, join(left, viewer))
-  require allows(corner, join(viewer, right)), allows(left, join(viewer, right))
+  require leftness(arrow(left, right), corner) > 0, allows(left, edge), allows(right, edge)
+  require allows(corner, arrow(left, viewer)), allows(right, arrow(left, viewer))
+  require allows(corner, arrow(viewer, right)), allows(left, arrow(viewer, right))
 
   claim leftness(edge, viewer) > 0
 
-  (to_left, to_viewer, to_right) = (join(corner, left), join(corner, viewer), join(corner, right))
+  (to_left, to_viewer, to_right) =
+    (arrow(corner, left), arrow(corner, viewer), arrow(corner, right))
   prove cross(to_left, to_right) > 0
   prove cross(to_left, to_viewer) > 0 by {
-    parallels_turn_alike(join(left, viewer), join(left, corner), join(left, right))
+    parallels_turn_alike(arrow(left, viewer), arrow(left, corner), arrow(left, right))
   }
 
   prove cross(to_viewer, to_right) > 0 by {
-    parallels_turn_alike(join(viewer, right), to_right, join(right, left))
+    parallels_turn_alike(arrow(viewer, right), to_right, arrow(right, left))
   }
 
   prove cross(edge, to_left) > 0 or cross(edge, to_right) > 0 by {
-    parallels_turn_alike(edge, to_left, join(right, corner))
+    parallels_turn_alike(edge, to_left, arrow(right, corner))
   }
 
   crosses_are_related(edge, to_viewer, to_left, to_right)
@@ -195,7 +196,7 @@ proof fn parallels_turn_alike(u: Arrow, w: Arrow, v: Arrow) {
   }
 
   if u.from != u.to and chain.precedes(w.from, w.to) {
-    if chain.precedes(v.from, v.to) { in_order(chain, w, u, v) }
-    if chain.precedes(v.to, v.from) { in_order(chain, join(v.to, v.from), u, w) }
+    if chain.precedes(v.from, v.to) { turn_is_transitive(chain, w, u, v) }
+    if chain.precedes(v.to, v.from) { turn_is_transitive(chain, arrow(v.to, v.from), u, w) }
   }
 }

@@ -26,7 +26,7 @@ pub spec fn Tree.has_none_after(self, chain: Chain, point: Point) -> Bool {
 
 // The chain's edge that starts at a point, or else passes it.
 pub spec fn Tree.edge_after(self, chain: Chain, point: Point) -> Arrow {
-  :branch(branch) = self else return join(point, point)
+  :branch(branch) = self else return arrow(point, point)
   bridge = branch.bridge(chain)
   is_early = chain.precedes(point, bridge.from)
   if not is_early and chain.precedes(point, bridge.to) { return bridge }
@@ -39,7 +39,7 @@ pub spec fn Tree.edge_after(self, chain: Chain, point: Point) -> Arrow {
 
 // The chain's edge that ends at a point, or else passes it.
 pub spec fn Tree.edge_before(self, chain: Chain, point: Point) -> Arrow {
-  :branch(branch) = self else return join(point, point)
+  :branch(branch) = self else return arrow(point, point)
   bridge = branch.bridge(chain)
   is_late = chain.precedes(bridge.to, point)
   if not is_late and chain.precedes(bridge.from, point) { return bridge }
@@ -187,7 +187,7 @@ pub proof fn point_past_end_is_outside(tree: Tree, least: Point, greatest: Point
   claim least <= point <= greatest or not (tree.covers(point) or tree.surrounds(point))
 
   if least == greatest {
-    prove tree.has_edge(join(least, least))
+    prove tree.has_edge(arrow(least, least))
   } else if not (least <= point <= greatest) {
     (chain, start, end) = if point < least {
       (Chain.upper, greatest, least)
@@ -200,7 +200,7 @@ pub proof fn point_past_end_is_outside(tree: Tree, least: Point, greatest: Point
     arriving = tree.edge_before(chain, end)
     leaving = tree.edge_after(chain.opposite(), end)
     prove arriving.to == end and leaving.from == end and allows(leaving.to, arriving)
-    in_order(chain, arriving, join(end, point), join(leaving.to, end))
+    turn_is_transitive(chain, arriving, arrow(end, point), arrow(leaving.to, end))
     prove not (allows(point, arriving) and allows(point, leaving))
   }
 }

@@ -27,17 +27,17 @@ proof fn segment_meets_line_by(line: Arrow, edge: Arrow, a: Point, b: Point) {
   require leftness(edge, a) >= 0, leftness(edge, b) >= 0
   claim meets_line_by(line, edge.to, a, b)
 
-  (to_a, to_b) = (join(edge.to, a), join(edge.to, b))
+  (to_a, to_b) = (arrow(edge.to, a), arrow(edge.to, b))
   prove cross(line, edge) > 0
   prove cross(line, to_a) == leftness(line, a) and cross(line, to_b) == leftness(line, b)
   prove cross(edge, to_a) == leftness(edge, a) and cross(edge, to_b) == leftness(edge, b)
-  prove leftness(join(a, b), edge.to) == cross(to_a, to_b)
+  prove leftness(arrow(a, b), edge.to) == cross(to_a, to_b)
   crosses_are_related(line, edge, to_a, to_b)
   if leftness(line, a) == 0 and chain_along(line).precedes(edge.to, a) {
     if chain_along(edge) == chain_along(line) {
-      in_order(chain_along(line), line, edge, to_a)
+      turn_is_transitive(chain_along(line), line, edge, to_a)
     } else {
-      in_order(chain_along(line), to_a, join(edge.to, edge.from), line)
+      turn_is_transitive(chain_along(line), to_a, arrow(edge.to, edge.from), line)
     }
   }
 }

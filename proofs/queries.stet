@@ -17,10 +17,10 @@ proof fn is_rightmost_here(tree: Tree, heading: Arrow, corner: Point, point: Poi
   corner_is_point(tree, chain, corner)
   if chain.precedes(corner, point) {
     has_edge_after(tree, chain, corner, corner, point)
-    in_order(chain, heading, tree.edge_after(chain, corner), join(corner, point))
+    turn_is_transitive(chain, heading, tree.edge_after(chain, corner), arrow(corner, point))
   } else if chain.precedes(point, corner) {
     has_edge_before(tree, chain, point, corner, corner)
-    in_order(chain, join(point, corner), tree.edge_before(chain, corner), heading)
+    turn_is_transitive(chain, arrow(point, corner), tree.edge_before(chain, corner), heading)
   }
 }
 
@@ -172,7 +172,7 @@ proof fn left_tangent_is_here(tree: Tree, chain: Chain, viewer: Point, corner: P
     or leftness(after, viewer) <= 0
 
   claim every point: Point {
-    if tree.has(point) { allows(point, join(corner, viewer)) }
+    if tree.has(point) { allows(point, arrow(corner, viewer)) }
   } by {
     has_edge_into(tree, chain, corner)
     has_edge_out_of(tree, chain, corner)
@@ -180,9 +180,9 @@ proof fn left_tangent_is_here(tree: Tree, chain: Chain, viewer: Point, corner: P
       // The next edge doesn't survive, and the viewer can only be in line with it past its end.
       prove leftness(after, viewer) < 0
         or (leftness(after, viewer) == 0 and chain.precedes(after.to, viewer))
-      in_order(chain, join(corner, viewer), after, join(corner, point))
+      turn_is_transitive(chain, arrow(corner, viewer), after, arrow(corner, point))
     } else if tree.has(point) and chain.precedes(point, corner) {
-      in_order(chain, join(point, corner), before, join(corner, viewer))
+      turn_is_transitive(chain, arrow(point, corner), before, arrow(corner, viewer))
     }
   }
 }
@@ -200,18 +200,18 @@ proof fn right_tangent_is_here(tree: Tree, chain: Chain, viewer: Point, corner: 
     or (chain.precedes(viewer, after.from) and leftness(after, viewer) > 0)
 
   claim every point: Point {
-    if tree.has(point) { allows(point, join(viewer, corner)) }
+    if tree.has(point) { allows(point, arrow(viewer, corner)) }
   } by {
     has_edge_into(tree, chain, corner)
     has_edge_out_of(tree, chain, corner)
     prove chain.precedes(viewer, corner)
     if tree.has(point) and chain.precedes(corner, point) {
-      in_order(chain, join(viewer, corner), after, join(corner, point))
+      turn_is_transitive(chain, arrow(viewer, corner), after, arrow(corner, point))
     } else if tree.has(point) and chain.precedes(point, corner) {
       prove allows(point, before) and before.to == corner
       prove leftness(before, viewer) < 0
         or (leftness(before, viewer) == 0 and chain.precedes(viewer, before.from))
-      in_order(chain, join(point, corner), before, join(viewer, corner))
+      turn_is_transitive(chain, arrow(point, corner), before, arrow(viewer, corner))
     }
   }
 }

@@ -97,8 +97,8 @@ proof fn tangents_agree(a: Zoom, b: Zoom, point: Point) {
 }
 
 proof fn tangent_is_unique(viewer: Point, a: Point, b: Point) {
-  claim if allows(a, join(b, viewer)) and allows(b, join(a, viewer)) { a == b }
-  claim if allows(a, join(viewer, b)) and allows(b, join(viewer, a)) { a == b }
+  claim if allows(a, arrow(b, viewer)) and allows(b, arrow(a, viewer)) { a == b }
+  claim if allows(a, arrow(viewer, b)) and allows(b, arrow(viewer, a)) { a == b }
 }
 
 proof fn farthest_agree(a: Zoom, b: Zoom, direction: Point) {
