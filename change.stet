@@ -3,8 +3,9 @@
 part proofs/order
 
 import json { Json }
-import ./geometry { Arrow, Point, is_in_order, is_listed_before, is_listed_by, is_rising, leftness }
-import ./tree { are_distinct }
+import ./geometry {
+  Arrow, Point, are_distinct, is_in_order, is_listed_before, is_listed_by, is_rising, leftness,
+}
 
 // `exposed` has the points that have become corners, and `hidden` those that no longer are, whether
 // they were covered or removed. No point is listed twice.

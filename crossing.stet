@@ -6,11 +6,10 @@
 part proofs/exits
 
 import big { Integer }
-import ./geometry { Arrow, Point, big_cross, cross, leftness }
+import ./geometry { Arrow, Point, arrow, big_cross, cross, leftness }
 import ./outline { chain_along, end_of, first_edge, has_edge_into, is_as_far_right, rightmost }
 import ./tree {
   Tree, View, corner_is_not_passed, crosses_are_related, edge_leaves_corner, turn_is_transitive,
-  arrow,
 }
 
 // A place on the boundary: a corner, or somewhere strictly between an edge's ends. Edges point

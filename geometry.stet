@@ -23,6 +23,8 @@ pub data Arrow { from: Point, to: Point }
 
 pub fn Arrow.has_end(self, point: Point) -> Bool { point == @from or point == @to }
 
+pub spec fn arrow(from: Point, to: Point) -> Arrow { Arrow { from, to } }
+
 // Positive if v points to the left of u, negative if it points to the right, and 0 if they're
 // parallel.
 pub spec fn cross(u: Arrow, v: Arrow) -> Int {
@@ -33,6 +35,27 @@ pub spec fn cross(u: Arrow, v: Arrow) -> Int {
 // the line.
 pub spec fn leftness(line: Arrow, point: Point) -> Int {
   cross(line, Arrow { from: line.from, to: point })
+}
+
+// Whether a point allows an arrow to be an edge of the hull: it's to the left, or on the arrow
+// itself. A point in line with the arrow but beyond it would leave one of its ends a false corner.
+pub spec fn allows(point: Point, edge: Arrow) -> Bool {
+  is_between = edge.from <= point <= edge.to or edge.to <= point <= edge.from
+  leftness(edge, point) > 0 or (leftness(edge, point) == 0 and is_between)
+}
+
+// The edge that leaves a polygon's corner.
+pub spec fn edge_from(corners: [Point], index: Int) -> Arrow {
+  require 0 <= index < corners.size
+
+  Arrow { from: corners[index], to: corners[if index + 1 < corners.size { index + 1 } else { 0 }] }
+}
+
+// Whether no point is listed twice.
+pub spec fn are_distinct(points: [Point]) -> Bool {
+  every j in 0..points.size {
+    every i in 0..j { points[i] != points[j] }
+  }
 }
 
 // The order in which a convex polygon's corners are listed. The diagonal goes from its least corner

@@ -12,10 +12,10 @@ must terminate
 
 import ./change
 import ./crossing { coordinates, divided, is_at, is_cut }
-import ./geometry { leftness }
+import ./geometry { allows, are_distinct, arrow, edge_from, leftness }
 import ./outline
 import ./places { Places, is_report }
-import ./tree { Section, Tree, allows, are_distinct, arrow, section_of }
+import ./tree { Section, Tree, section_of }
 
 pub type Point = geometry.Point
 pub type Arrow = geometry.Arrow
@@ -277,7 +277,7 @@ pub fn Hull.corners(self) -> List<Point> {
     if @position_of(key) is some(point) {
       result.size > 0
         and result[0] <= point
-        and every i in 0..result.size { allows(point, outline.edge_from(result, i)) }
+        and every i in 0..result.size { allows(point, edge_from(result, i)) }
     }
   }
 
@@ -378,12 +378,12 @@ pub spec fn is_as_far(corner: Point, point: Point, direction: Point) -> Bool {
 
 // Whether a point is inside a convex polygon, or on its boundary.
 pub spec fn is_within(point: Point, ring: [Point]) -> Bool {
-  ring.size > 0 and every i in 0..ring.size { allows(point, outline.edge_from(ring, i)) }
+  ring.size > 0 and every i in 0..ring.size { allows(point, edge_from(ring, i)) }
 }
 
 // Whether a point is strictly inside a convex polygon.
 pub spec fn is_inside(point: Point, ring: [Point]) -> Bool {
-  ring.size > 0 and every i in 0..ring.size { leftness(outline.edge_from(ring, i), point) > 0 }
+  ring.size > 0 and every i in 0..ring.size { leftness(edge_from(ring, i), point) > 0 }
 }
 
 spec fn Hull.is_all_left_of(self, line: Arrow) -> Bool {
@@ -397,7 +397,7 @@ spec fn Hull.is_all_left_of(self, line: Arrow) -> Bool {
 pub spec fn leaves_at(contact: Contact, line: Arrow, ring: [Point]) -> Bool {
   match contact {
     :edge(edge) => leftness(line, edge.from) < 0 < leftness(line, edge.to)
-      and any i in 0..ring.size { outline.edge_from(ring, i) == edge }
+      and any i in 0..ring.size { edge_from(ring, i) == edge }
     :corner(corner) => ring.has(corner) and leftness(line, corner) == 0 and every a in ring {
       every b in ring { crossing.meets_line_by(line, corner, a, b) }
     }

@@ -7,13 +7,14 @@
 part proofs/arcs, proofs/changes, proofs/queries
 
 import ./geometry {
-  Arrow, Point, cross, is_in_order, is_listed_before, is_listed_by, leftness, turn,
+  Arrow, Point, allows, are_distinct, arrow, cross, edge_from, is_in_order, is_listed_before,
+  is_listed_by, leftness, turn,
 }
 import ./tree {
-  Branch, Chain, Tree, View, allows, are_distinct, chain_is_spliced, corner_is_not_passed,
-  corner_is_point, crosses_are_related, edge_joins_corners, edge_leaves_corner, end_is_corner,
-  extreme_is_corner, goes_around_once, has_edge_after, has_edge_before, turn_is_transitive, arrow,
-  point_past_end_is_outside, spanned_point_is_allowed,
+  Branch, Chain, Tree, View, chain_is_spliced, corner_is_not_passed, corner_is_point,
+  crosses_are_related, edge_joins_corners, edge_leaves_corner, end_is_corner, extreme_is_corner,
+  goes_around_once, has_edge_after, has_edge_before, point_past_end_is_outside,
+  spanned_point_is_allowed, turn_is_transitive,
 }
 
 pub type Location = inside | boundary | outside
@@ -468,11 +469,4 @@ spec fn has_none_of(points: [Point], tree: Tree, chain: Chain, start: Point, end
   every point: Point {
     not (points.has(point) and is_passed(tree, chain, start, end, point))
   }
-}
-
-// The edge that leaves a polygon's corner.
-pub spec fn edge_from(corners: [Point], index: Int) -> Arrow {
-  require 0 <= index < corners.size
-
-  Arrow { from: corners[index], to: corners[if index + 1 < corners.size { index + 1 } else { 0 }] }
 }

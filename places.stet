@@ -1,9 +1,9 @@
 // The positions that have keys, and the tree that's kept over them.
 
 import ./change { Change }
-import ./geometry { Point }
+import ./geometry { Point, are_distinct }
 import ./outline
-import ./tree { Tree, are_distinct }
+import ./tree { Tree }
 
 pub type Places<K: Key + Copy + Owned> {
   pub readonly keys: Map<Point, Set<K>>,

@@ -6,7 +6,9 @@
 
 part view, proofs/bridges, proofs/chains, proofs/edges, proofs/heights
 
-import ./geometry { Arrow, Point, cross, is_rising, leftness, meet_by, meeting_is_by }
+import ./geometry {
+  Arrow, Point, allows, are_distinct, arrow, cross, is_rising, leftness, meet_by, meeting_is_by,
+}
 
 // A hull's boundary runs counterclockwise: along the lower chain from its least point to its
 // greatest, and back along the upper chain. Each is the other turned by half a circle, so the same
@@ -313,17 +315,72 @@ pub spec fn Tree.has(self, point: Point) -> Bool {
   }
 }
 
-// Whether a point allows an arrow to be an edge of the hull: it's to the left, or on the arrow
-// itself. A point in line with the arrow but beyond it would leave one of its ends a false corner.
-pub spec fn allows(point: Point, edge: Arrow) -> Bool {
-  is_between = edge.from <= point <= edge.to or edge.to <= point <= edge.from
-  leftness(edge, point) > 0 or (leftness(edge, point) == 0 and is_between)
-}
-
 // Whether an arrow is an edge of the hull of the tree's points.
 pub spec fn Tree.has_edge(self, edge: Arrow) -> Bool {
   @has(edge.from) and @has(edge.to) and every point: Point {
     if @has(point) { allows(point, edge) }
+  }
+}
+
+// Whether an arrow is an edge of the hull, on the given chain.
+pub spec fn Tree.has_edge_on(self, chain: Chain, edge: Arrow) -> Bool {
+  @has_edge(edge) and chain.precedes(edge.from, edge.to)
+}
+
+// Whether a point is on a child's chain, on the part of it that the bridge leaves.
+pub spec fn Tree.has_corner(self, chain: Chain, point: Point) -> Bool {
+  match self {
+    :leaf(only) => only == point
+    :branch(branch) => if chain == :lower {
+      (point <= branch.lower.from and branch.left.has_corner(chain, point))
+        or (point >= branch.lower.to and branch.right.has_corner(chain, point))
+    } else {
+      (point >= branch.upper.from and branch.right.has_corner(chain, point))
+        or (point <= branch.upper.to and branch.left.has_corner(chain, point))
+    }
+  }
+}
+
+pub spec fn Tree.is_corner(self, point: Point) -> Bool {
+  @has_corner(:lower, point) or @has_corner(:upper, point)
+}
+
+// Whether the chain reaches none of the tree's points before this one.
+pub spec fn Tree.has_none_before(self, chain: Chain, point: Point) -> Bool {
+  every other: Point {
+    if @has(other) { not chain.precedes(other, point) }
+  }
+}
+
+pub spec fn Tree.has_none_after(self, chain: Chain, point: Point) -> Bool {
+  every other: Point {
+    if @has(other) { not chain.precedes(point, other) }
+  }
+}
+
+// The chain's edge that starts at a point, or else passes it.
+pub spec fn Tree.edge_after(self, chain: Chain, point: Point) -> Arrow {
+  :branch(branch) = self else return arrow(point, point)
+  bridge = branch.bridge(chain)
+  is_early = chain.precedes(point, bridge.from)
+  if not is_early and chain.precedes(point, bridge.to) { return bridge }
+  if is_early == (chain == :lower) {
+    branch.left.edge_after(chain, point)
+  } else {
+    branch.right.edge_after(chain, point)
+  }
+}
+
+// The chain's edge that ends at a point, or else passes it.
+pub spec fn Tree.edge_before(self, chain: Chain, point: Point) -> Arrow {
+  :branch(branch) = self else return arrow(point, point)
+  bridge = branch.bridge(chain)
+  is_late = chain.precedes(bridge.to, point)
+  if not is_late and chain.precedes(bridge.from, point) { return bridge }
+  if is_late == (chain == :lower) {
+    branch.right.edge_before(chain, point)
+  } else {
+    branch.left.edge_before(chain, point)
   }
 }
 

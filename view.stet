@@ -147,14 +147,7 @@ pub SectionView is View {
   spec fn tree(self) -> Tree {
     match self {
       :whole(view) => view.root
-      :joint(joint) => :branch(Branch {
-        left: joint.left.tree(),
-        right: joint.right.tree(),
-        split: joint.split,
-        height: joint.height,
-        lower: joint.lower,
-        upper: joint.upper,
-      })
+      :joint(joint) => Section.joint(joint).tree()
     }
   }
 }

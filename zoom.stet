@@ -40,7 +40,7 @@ pub fn Zoom.corners(self) -> List<Point> {
     if @has(point) {
       result.size > 0
         and result[0] <= point
-        and every i in 0..result.size { allows(point, outline.edge_from(result, i)) }
+        and every i in 0..result.size { allows(point, edge_from(result, i)) }
     }
   }
 

@@ -50,8 +50,6 @@ pub proof fn crosses_are_related(a: Arrow, b: Arrow, c: Arrow, d: Arrow) {
   claim cross(a, b) * cross(c, d) == cross(a, c) * cross(b, d) - cross(a, d) * cross(b, c)
 }
 
-pub spec fn arrow(from: Point, to: Point) -> Arrow { Arrow { from, to } }
-
 // A point that's on or above a chord is on or above any line that the chord's ends are.
 proof fn above_chord(chain: Chain, line: Arrow, a: Point, q: Point, c: Point) {
   require chain.precedes(line.from, line.to), chain.precedes(a, q), chain.precedes(q, c)

@@ -2,20 +2,6 @@
 
 part of tree
 
-// Whether a point is on a child's chain, on the part of it that the bridge leaves.
-pub spec fn Tree.has_corner(self, chain: Chain, point: Point) -> Bool {
-  match self {
-    :leaf(only) => only == point
-    :branch(branch) => if chain == :lower {
-      (point <= branch.lower.from and branch.left.has_corner(chain, point))
-        or (point >= branch.lower.to and branch.right.has_corner(chain, point))
-    } else {
-      (point >= branch.upper.from and branch.right.has_corner(chain, point))
-        or (point <= branch.upper.to and branch.left.has_corner(chain, point))
-    }
-  }
-}
-
 // If all of a tree's points allow an arrow, then an end of it that's in the tree is on its chain.
 pub proof fn end_is_corner(tree: Tree, chain: Chain, edge: Arrow, end: Point) {
   require tree.is_sound(), tree.has(end), edge.has_end(end), chain.precedes(edge.from, edge.to)
@@ -146,12 +132,6 @@ pub proof fn chain_is_spliced(chain: Chain, branch: Branch) {
 
   end_is_corner(first, chain, bridge, bridge.from)
   end_is_corner(second, chain, bridge, bridge.to)
-}
-
-pub spec fn are_distinct(points: [Point]) -> Bool {
-  every j in 0..points.size {
-    every i in 0..j { points[i] != points[j] }
-  }
 }
 
 // A walk along edges that only rises until `turn_at`, and then only falls, leaves no corner twice.

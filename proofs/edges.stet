@@ -2,54 +2,6 @@
 
 part of tree
 
-// Whether an arrow is an edge of the hull, on the given chain.
-pub spec fn Tree.has_edge_on(self, chain: Chain, edge: Arrow) -> Bool {
-  @has_edge(edge) and chain.precedes(edge.from, edge.to)
-}
-
-pub spec fn Tree.is_corner(self, point: Point) -> Bool {
-  @has_corner(:lower, point) or @has_corner(:upper, point)
-}
-
-// Whether the chain reaches none of the tree's points before this one.
-pub spec fn Tree.has_none_before(self, chain: Chain, point: Point) -> Bool {
-  every other: Point {
-    if @has(other) { not chain.precedes(other, point) }
-  }
-}
-
-pub spec fn Tree.has_none_after(self, chain: Chain, point: Point) -> Bool {
-  every other: Point {
-    if @has(other) { not chain.precedes(point, other) }
-  }
-}
-
-// The chain's edge that starts at a point, or else passes it.
-pub spec fn Tree.edge_after(self, chain: Chain, point: Point) -> Arrow {
-  :branch(branch) = self else return arrow(point, point)
-  bridge = branch.bridge(chain)
-  is_early = chain.precedes(point, bridge.from)
-  if not is_early and chain.precedes(point, bridge.to) { return bridge }
-  if is_early == (chain == :lower) {
-    branch.left.edge_after(chain, point)
-  } else {
-    branch.right.edge_after(chain, point)
-  }
-}
-
-// The chain's edge that ends at a point, or else passes it.
-pub spec fn Tree.edge_before(self, chain: Chain, point: Point) -> Arrow {
-  :branch(branch) = self else return arrow(point, point)
-  bridge = branch.bridge(chain)
-  is_late = chain.precedes(bridge.to, point)
-  if not is_late and chain.precedes(bridge.from, point) { return bridge }
-  if is_late == (chain == :lower) {
-    branch.right.edge_before(chain, point)
-  } else {
-    branch.left.edge_before(chain, point)
-  }
-}
-
 // An edge never passes the end of another one that runs the same way.
 proof fn end_is_not_passed(chain: Chain, edge: Arrow, other: Arrow, end: Point) {
   require chain.precedes(edge.from, edge.to), chain.precedes(other.from, other.to)
