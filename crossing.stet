@@ -1,6 +1,6 @@
 // Where a line crosses the hull.
 //
-// outline.stet says why the searches are `inline`. That doesn't help a function that has a
+// search.stet says why the searches are `inline`. That doesn't help a function that has a
 // `proved require` and makes a type with a claim, so none makes a Crossing or a Fraction.
 
 part proofs/exits

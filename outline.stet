@@ -1,10 +1,6 @@
-// Reads the hull's boundary out of a tree's bridges.
-//
-// `inline` isn't here for speed. An importer's claim may name a query that the program never calls.
-// If one of its functions has a `proved require` and calls another that has one, the release then
-// refuses that claim, unless the caller is `inline`. test/importers-claims.sh tries each query.
+// Walks the hull's boundary, by reading it out of a tree's bridges. search.stet searches it.
 
-part proofs/arcs, proofs/changes, proofs/queries
+part search, proofs/arcs, proofs/changes, proofs/queries, proofs/walks
 
 import ./geometry {
   Arrow, Point, allows, are_distinct, arrow, cross, edge_from, is_in_order, is_listed_before,
@@ -16,13 +12,6 @@ import ./tree {
   goes_around_once, has_edge_after, has_edge_before, point_past_end_is_outside,
   spanned_point_is_allowed, turn_is_transitive,
 }
-
-pub type Location = inside | boundary | outside
-
-// The corners that an outside point sees farthest to its left and right, as it faces the hull. They
-// would be its neighbors if it were inserted, so of two corners in line with it, this has the
-// farther.
-pub data Tangents { left: Point, right: Point }
 
 // The corners, counterclockwise from the least point.
 pub fn corners(view: any View) -> List<Point> {
@@ -89,12 +78,6 @@ pub fn corners_hidden_by(view: any View, point: Point) -> List<Point>? {
   corners_between(view, neighbors.left, neighbors.right)
 }
 
-// Whether `grown` is any sound tree that has the points of `tree`, and this one.
-spec fn is_grown(grown: Tree, tree: Tree, point: Point) -> Bool {
-  grown.is_sound()
-    and every other: Point { grown.has(other) == (tree.has(other) or other == point) }
-}
-
 // The corners that are passed in going counterclockwise from one corner to another, or all the way
 // around if they're the same.
 fn corners_between(view: any View, start: Point, end: Point) -> List<Point> {
@@ -147,227 +130,6 @@ fn corners_between(view: any View, start: Point, end: Point) -> List<Point> {
   }
 
   found
-}
-
-// Whether a corner is to the right of a chord. One of no length cuts off all but its own corner.
-spec fn is_cut_off(corner: Point, chord: Arrow) -> Bool {
-  not chord.has_end(corner) and leftness(chord, corner) <= 0
-}
-
-// The chain of the edge that leaves a corner. The diagonal goes from the least point to the
-// greatest.
-fn chain_leaving(diagonal: Arrow, corner: Point) -> Chain {
-  if corner == diagonal.from or diagonal.side_of(corner) < 0 { :lower } else { :upper }
-}
-
-pub inline fn locate(view: any View, point: Point) -> Location {
-  spec tree = view.tree()
-  proved require tree.is_sound() and tree.is_layered()
-  claim (result != :outside) == tree.covers(point)
-  claim (result == :inside) == tree.surrounds(point)
-
-  if view.point() is some(only) {
-    prove tree.has_edge(arrow(only, only))
-    return if only == point { :boundary } else { :outside }
-  }
-
-  proof point_past_end_is_outside(tree, start_of(view, :lower), end_of(view, :lower), point)
-  lower = edge_reaching(view, :lower, point) else return :outside
-  upper = edge_reaching(view, :upper, point) else return :outside
-  proof spanned_point_is_allowed(tree, :lower, lower, point)
-  proof spanned_point_is_allowed(tree, :upper, upper, point)
-  side = min(lower.side_of(point), upper.side_of(point))
-  if side > 0 { :inside } else if side == 0 { :boundary } else { :outside }
-}
-
-// Returns none unless the point is outside.
-pub inline fn tangents(view: any View, point: Point) -> Tangents? {
-  spec tree = view.tree()
-  proved require tree.is_sound() and tree.is_layered()
-  claim (result is none) == tree.covers(point)
-  claim if result is some(seen) { are_tangents(tree, point, seen) }
-
-  if locate(view, point) != :outside { return none }
-
-  // These are the chains on which the boundary would arrive at the point, and leave it.
-  (arriving, leaving) = if point < start_of(view, :lower) {
-    (Chain.upper, Chain.lower)
-  } else if edge_reaching(view, :lower, point) is some(edge) {
-    proof outside_is_beyond(tree, edge, point)
-    if edge.side_of(point) < 0 { (Chain.lower, Chain.lower) } else { (Chain.upper, Chain.upper) }
-  } else {
-    (Chain.lower, Chain.upper)
-  }
-
-  prove is_beyond(tree, arriving, point) and not tree.has_none_before(arriving, point)
-
-  // The same holds where it leaves.
-  prove is_beyond(tree, leaving, point) and not tree.has_none_after(leaving, point)
-
-  // The edges that would survive are those that have the point on their left.
-  left = first_corner(
-    view,
-    arriving,
-    edge => not arriving.precedes(edge.to, point) or edge.side_of(point) <= 0,
-  )
-  right = first_corner(
-    view,
-    leaving,
-    edge => leaving.precedes(point, edge.from) and edge.side_of(point) > 0,
-  )
-  proof left_tangent_is_here(tree, arriving, point, left)
-  proof right_tangent_is_here(tree, leaving, point, right)
-  Tangents { left, right }
-}
-
-// Whether every point allows the arrows from the left corner to the viewer, and on to the right
-// one.
-pub spec fn are_tangents(tree: Tree, viewer: Point, seen: Tangents) -> Bool {
-  tree.is_corner(seen.left) and tree.is_corner(seen.right) and every point: Point {
-    if tree.has(point) {
-      allows(point, arrow(seen.left, viewer)) and allows(point, arrow(viewer, seen.right))
-    }
-  }
-}
-
-// The corner that's farthest to the right of a heading, or of two such, the one farther along it.
-// That's where the boundary first turns to the left of the heading.
-pub inline fn rightmost(view: any View, heading: Arrow) -> Point {
-  spec tree = view.tree()
-  proved require tree.is_sound() and tree.is_layered() and heading.from != heading.to
-  claim tree.has(result) and tree.has_corner(chain_along(heading), result)
-  claim every point: Point {
-    if tree.has(point) { is_as_far_right(result, point, heading) }
-  } by {
-    if tree.has(point) { is_rightmost_here(tree, heading, result, point) }
-  }
-
-  first_corner(view, chain_along(heading), edge => turn(heading, edge) > 0)
-}
-
-// Whether a corner is farther to the right of a heading than a point is, or else as far, and at
-// least as far along it.
-pub spec fn is_as_far_right(corner: Point, point: Point, heading: Arrow) -> Bool {
-  lead = cross(heading, arrow(corner, point))
-  lead > 0 or (lead == 0 and not chain_along(heading).precedes(corner, point))
-}
-
-// The chain on which an edge with this heading would lie.
-pub fn chain_along(heading: Arrow) -> Chain {
-  if heading.from < heading.to { :lower } else { :upper }
-}
-
-// The chain's first edge that gets as far along as the point. It's none if the chain ends before.
-inline fn edge_reaching(view: any View, chain: Chain, point: Point) -> Arrow? {
-  spec tree = view.tree()
-  proved require tree.is_sound() and tree.is_layered()
-  claim if result is some(edge) {
-    tree.has_edge_on(chain, edge)
-      and not chain.precedes(edge.to, point)
-      and (chain.precedes(edge.from, point) or tree.has_none_before(chain, edge.from))
-  } else {
-    tree is :leaf(_) or chain.precedes(end_of(view, chain), point)
-  }
-
-  found = first_edge(view, chain, edge => not chain.precedes(edge.to, point))
-  proof has_edge_into(tree, chain, found?.from else end_of(view, chain))
-  found
-}
-
-// Where the chain's first matching edge starts, or where the chain ends if none matches.
-fn first_corner(view: any View, chain: Chain, matches: fn(Arrow) -> Bool) -> Point {
-  spec tree = view.tree()
-  proved require tree.is_sound() and tree.is_layered()
-  claim tree.has(result) and tree.has_corner(chain, result)
-  claim tree.has_none_before(chain, result) or says(matches, tree.edge_before(chain, result), false)
-  claim tree.has_none_after(chain, result) or says(matches, tree.edge_after(chain, result), true)
-
-  first_edge(view, chain, matches)?.from else end_of(view, chain)
-}
-
-// Finds the chain's first matching edge in one descent. Every edge after a match has to match too.
-//
-// A bridge low in the tree may be hidden by one above it. Such a bridge lies beyond an edge that
-// has already been tried, so it's passed over, and `matches` only sees edges of the whole hull.
-pub fn first_edge(view: any View, chain: Chain, matches: fn(Arrow) -> Bool) -> Arrow? {
-  spec tree = view.tree()
-  proved require tree.is_sound() and tree.is_layered()
-
-  // What's found matches, and the edge before it doesn't. If nothing is, the last edge doesn't.
-  spec stop = result?.from else end_of(view, chain)
-  claim if result is some(edge) { tree.has_edge_on(chain, edge) and says(matches, edge, true) }
-  claim tree.has_none_before(chain, stop) or says(matches, tree.edge_before(chain, stop), false)
-  claim tree.has_corner(chain, stop)
-  claim if result is some(edge) { tree.edge_after(chain, stop) == edge }
-
-  spec least = start_of(view, chain)
-  spec greatest = end_of(view, chain)
-  proof extreme_is_corner(tree, least)
-  proof extreme_is_corner(tree, greatest)  // Both chains have both ends.
-  var node = view, passed: Point? = none, found: Arrow? = none
-  for level in 0..view.height() {
-    invariant node.tree().is_layered() and level + node.tree().height() <= tree.height()
-    invariant holds_stretch(node.tree(), tree, chain, passed else least, found?.from else greatest)
-    invariant if passed is some(start) { says(matches, tree.edge_before(chain, start), false) }
-
-    // The stretch that's left ends where the earliest match so far starts.
-    invariant if found is some(edge) {
-      tree.has_edge_on(chain, edge)
-        and says(matches, edge, true)
-        and tree.edge_after(chain, edge.from) == edge
-    }
-
-    if node.point() is not none { break }
-    proof if node.tree() is :branch(branch) {
-      stretch_is_split(branch, tree, chain, passed else least, found?.from else greatest)
-    }
-
-    bridge = node.bridge(chain)
-    if passed is some(start) and not chain.precedes(start, bridge.to) {
-      node = node.second(chain)
-    } else if found is some(edge) and not chain.precedes(bridge.from, edge.from) {
-      node = node.first(chain)
-    } else if ask(matches, bridge) {
-      found = bridge
-      node = node.first(chain)
-    } else {
-      passed = bridge.to
-      node = node.second(chain)
-    }
-
-    if found?.from == passed { break }  // No edge is left between the two.
-  }
-
-  found
-}
-
-// Whether a test returns this answer. One that uses big integers isn't otherwise known to return.
-spec fn says(matches: fn(Arrow) -> Bool, edge: Arrow, answer: Bool) -> Bool {
-  ask(matches, edge) returns _ and ask(matches, edge) == answer
-}
-
-// A claim can only ask whether a named function returns, so a test is called through this one.
-fn ask(matches: fn(Arrow) -> Bool, edge: Arrow) -> Bool { matches(edge) }
-
-// allow(deep-input): it only goes down the tree, which is shallow.
-fn start_of(view: any View, chain: Chain) -> Point {
-  spec tree = view.tree()
-  decreases tree.depth()
-  claim terminates
-  claim if tree.is_sound() {
-    tree.has(result) and every point: Point {
-      if tree.has(point) { not chain.precedes(point, result) }
-    }
-  }
-
-  view.point() else start_of(view.first(chain), chain)
-}
-
-pub fn end_of(view: any View, chain: Chain) -> Point {
-  spec tree = view.tree()
-  claim if tree.is_sound() { tree.has(result) and tree.has_none_after(chain, result) }
-
-  start_of(view, chain.opposite())
 }
 
 // Pushes the chain's corners that come after `start`, up to and including `end`. Both have to be
@@ -428,6 +190,46 @@ fn push_corners(view: any View, chain: Chain, start: Point, end: Point, edit fou
       walks_are_spliced(branch, chain, start, end, before, found, (old found).size)
     }
   }
+}
+
+// The chain of the edge that leaves a corner. The diagonal goes from the least point to the
+// greatest.
+fn chain_leaving(diagonal: Arrow, corner: Point) -> Chain {
+  if corner == diagonal.from or diagonal.side_of(corner) < 0 { :lower } else { :upper }
+}
+
+// allow(deep-input): it only goes down the tree, which is shallow.
+fn start_of(view: any View, chain: Chain) -> Point {
+  spec tree = view.tree()
+  decreases tree.depth()
+  claim terminates
+  claim if tree.is_sound() {
+    tree.has(result) and every point: Point {
+      if tree.has(point) { not chain.precedes(point, result) }
+    }
+  }
+
+  view.point() else start_of(view.first(chain), chain)
+}
+
+pub fn end_of(view: any View, chain: Chain) -> Point {
+  spec tree = view.tree()
+  claim if tree.is_sound() { tree.has(result) and tree.has_none_after(chain, result) }
+
+  start_of(view, chain.opposite())
+}
+
+// The claims above are written in terms of these definitions, which are never compiled.
+
+// Whether `grown` is any sound tree that has the points of `tree`, and this one.
+spec fn is_grown(grown: Tree, tree: Tree, point: Point) -> Bool {
+  grown.is_sound()
+    and every other: Point { grown.has(other) == (tree.has(other) or other == point) }
+}
+
+// Whether a corner is to the right of a chord. One of no length cuts off all but its own corner.
+spec fn is_cut_off(corner: Point, chord: Arrow) -> Bool {
+  not chord.has_end(corner) and leftness(chord, corner) <= 0
 }
 
 // Whether `start` and `end` are corners of a sound tree's chain, and it doesn't reach `end` first.
