@@ -5,7 +5,7 @@
 
 pub module
 
-part zoom, proofs/zooms
+part zoom, proofs/answers, proofs/zooms
 
 must only panic explicitly
 must terminate
@@ -14,7 +14,7 @@ import ./change
 import ./crossing { coordinates, divided, is_at, is_cut }
 import ./geometry { allows, are_distinct, arrow, edge_from, leftness }
 import ./outline
-import ./places { Places, is_report }
+import ./places { Places, forget, is_report }
 import ./tree { Section, Tree, section_of }
 
 pub type Point = geometry.Point
@@ -202,32 +202,6 @@ pub fn Hull.remove_between(edit self, low: Int, high: Int) -> ignorable Removal<
   Removal { keys, change }
 }
 
-fn forget<K: Key + Copy + Owned>(edit positions: Map<K, Point>, listed: [(K, Point)]) {
-  proved require every entry in listed { positions.has(entry.0) }
-  proved require every j in 0..listed.size {
-    every i in 0..j { listed[i].0 != listed[j].0 }
-  }
-
-  claim positions.size == (old positions).size - listed.size
-  claim every key: K {
-    positions.get(key)
-      == if any entry in listed { entry.0 == key } { none } else { (old positions).get(key) }
-  }
-
-  for done, (key, _) in listed {
-    invariant every other: K {
-      positions.get(other)
-        == if any entry in listed[..done] { entry.0 == other } {
-          none
-        } else {
-          (old positions).get(other)
-        }
-    }
-
-    positions.swap_remove(key)
-  }
-}
-
 // The number of keys.
 pub fn Hull.size(self) -> Size { @positions.size }
 
@@ -401,17 +375,5 @@ pub spec fn leaves_at(contact: Contact, line: Arrow, ring: [Point]) -> Bool {
     :corner(corner) => ring.has(corner) and leftness(line, corner) == 0 and every a in ring {
       every b in ring { crossing.meets_line_by(line, corner, a, b) }
     }
-  }
-}
-
-// Turned a quarter left, a direction has the farthest point on its right.
-proof fn rightmost_is_farthest(corner: Point, point: Point, direction: Point) {
-  spec heading = Arrow { from: Point { x: direction.y, y: 0 }, to: Point { x: 0, y: direction.x } }
-  claim if outline.is_as_far_right(corner, point, heading) { is_as_far(corner, point, direction) }
-}
-
-proof fn position_is_in_tree<K: Key + Copy + Owned>(hull: Hull<K>, key: K) {
-  claim if hull.position_of(key) is some(position) {
-    hull.places.has(position, key) and hull.places.tree is some(tree) and tree.has(position)
   }
 }

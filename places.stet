@@ -168,6 +168,33 @@ pub fn Places.vacate_all(edit self, listed: [(K, Point)]) -> Change {
   Change { exposed }.followed_by(Change { hidden })
 }
 
+// Takes the listed keys out of a map of their positions.
+pub fn forget<K: Key + Copy + Owned>(edit positions: Map<K, Point>, listed: [(K, Point)]) {
+  proved require every entry in listed { positions.has(entry.0) }
+  proved require every j in 0..listed.size {
+    every i in 0..j { listed[i].0 != listed[j].0 }
+  }
+
+  claim positions.size == (old positions).size - listed.size
+  claim every key: K {
+    positions.get(key)
+      == if any entry in listed { entry.0 == key } { none } else { (old positions).get(key) }
+  }
+
+  for done, (key, _) in listed {
+    invariant every other: K {
+      positions.get(other)
+        == if any entry in listed[..done] { entry.0 == other } {
+          none
+        } else {
+          (old positions).get(other)
+        }
+    }
+
+    positions.swap_remove(key)
+  }
+}
+
 // Whether these are all the corners that some removals exposed, and all that they took away.
 spec fn is_tally<K: Key + Copy + Owned>(
   exposed: [Point],

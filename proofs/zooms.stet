@@ -144,15 +144,6 @@ proof fn crossings_agree(a: Zoom, b: Zoom, from: Point, toward: Point) {
   }
 }
 
-// Where a line leaves the tree's hull, it leaves the polygon of its corners.
-proof fn exit_is_on_ring(zoom: Zoom, line: Arrow, contact: Contact) {
-  claim if zoom.section is some(section)
-      and crossing.is_exit(section.tree(), line, contact)
-      and zoom.corners() returns ring {
-    leaves_at(contact, line, ring)
-  }
-}
-
 proof fn exit_is_unique(zoom: Zoom, line: Arrow, a: Contact, b: Contact) {
   claim if zoom.corners() returns ring and leaves_at(a, line, ring) and leaves_at(b, line, ring) {
     a == b
