@@ -2,10 +2,12 @@
 //
 // Every answer is exact, for any coordinates. "Left" and "counterclockwise" suppose that x grows to
 // the right and y grows upward.
+//
+// Each call's claims are what it promises. The words that they use are in definitions.stet.
 
 pub module
 
-part zoom, proofs/answers, proofs/zooms
+part definitions, zoom, proofs/answers, proofs/zooms
 
 must only panic explicitly
 must terminate
@@ -58,8 +60,6 @@ pub fn Crossing.exit_point(self) -> (Fraction, Fraction) {
   coordinates(@exit, @line)
 }
 
-pub spec fn Crossing.given_line(self) -> Arrow { @line }
-
 // Points under keys of type K. A key has one position, and a position may have many keys.
 pub type Hull<K: Key + Copy + Owned> { positions: Map<K, Point>, places: Places<K> }
   claim every key: K {
@@ -82,20 +82,16 @@ pub fn Hull.insert(edit self, key: K, point: Point) -> ignorable Change {
     other == key or @position_of(other) == (old self).position_of(other)
   }
 
+  // The change lists just the corners that came and went, whether or not you ask for the corners.
+  claim is_change(result, old self, self)
   claim if (old self).corners() returns before and @corners() returns after {
     result.leads(before, after)
   }
 
-  // The proofs about renaming rest on these two.
-  claim is_report(result, old @places, @places)
-  claim if (old @places).keys.has(point) and not result.is_empty() {
-    (old self).position_of(key) is some(left)
-      and result.hidden.has(left)
-      and not @places.keys.has(left)
+  // A key that joins another changes no corner, unless it has left one with no keys.
+  claim if (old self).has(point) and not result.is_empty() {
+    (old self).position_of(key) is some(left) and result.hidden.has(left) and not @has(left)
   }
-
-  // The new position comes first, so that a short move doesn't expose what it then hides again.
-  claim before Places.vacate(_, _, _) { Places.occupy(point: point) called }
 
   claim never panics except ["deep recursion"]
   claim terminates
@@ -103,6 +99,7 @@ pub fn Hull.insert(edit self, key: K, point: Point) -> ignorable Change {
   previous = @positions.put(key, point)
   if previous == point { return Change {} }
 
+  // The new position comes first, so that a short move doesn't expose what it then hides again.
   arrival = @places.occupy(point, key)
   if previous is some(vacated) {
     arrival.followed_by(@places.vacate(vacated, key))
@@ -125,10 +122,8 @@ pub fn Hull.remove(edit self, key: K) -> ignorable Change? {
     if result is some(change) { change.leads(before, after) } else { after == before }
   }
 
-  // If the position stays, the tree is left as it was.
-  claim if (old self).position_of(key) is some(point) and @places.keys.has(point) {
-    identical(@places.tree, old @places.tree)
-  }
+  // If the position stays, so does the answer to every query.
+  claim if (old self).position_of(key) is some(point) and @has(point) { @has_shape_of(old self) }
 
   claim never panics except ["deep recursion"]
   claim terminates
@@ -255,9 +250,9 @@ pub fn Hull.corners(self) -> List<Point> {
     }
   }
 
-  // The proofs about changes rest on these two.
+  // They're the corners that the changes report, in the order that `Change.apply` gives.
+  claim every point: Point { result.has(point) == @has_corner(point) }
   claim geometry.is_in_order(result)
-  claim every point: Point { result.has(point) == @places.is_corner(point) }
 
   claim never panics except ["deep recursion"]
   claim terminates
@@ -338,42 +333,4 @@ pub fn Hull.crossing(self, from: Point, toward: Point) -> Crossing? fails NoDire
   claim terminates
 
   @whole().crossing(from, toward)
-}
-
-// The claims above are written in terms of these definitions, which are never compiled.
-
-// Whether a corner is farther in a direction than a point is, or else as far and no more to the
-// right.
-pub spec fn is_as_far(corner: Point, point: Point, direction: Point) -> Bool {
-  (x, y) = (corner.x - point.x, corner.y - point.y)
-  ahead = x * direction.x + y * direction.y
-  ahead > 0 or (ahead == 0 and y * direction.x - x * direction.y >= 0)
-}
-
-// Whether a point is inside a convex polygon, or on its boundary.
-pub spec fn is_within(point: Point, ring: [Point]) -> Bool {
-  ring.size > 0 and every i in 0..ring.size { allows(point, edge_from(ring, i)) }
-}
-
-// Whether a point is strictly inside a convex polygon.
-pub spec fn is_inside(point: Point, ring: [Point]) -> Bool {
-  ring.size > 0 and every i in 0..ring.size { leftness(edge_from(ring, i), point) > 0 }
-}
-
-spec fn Hull.is_all_left_of(self, line: Arrow) -> Bool {
-  every key: K {
-    if @position_of(key) is some(point) { leftness(line, point) > 0 }
-  }
-}
-
-// Whether a line leaves a convex polygon at this place: across an edge that runs from its right to
-// its left, or at a corner that's the last of the polygon to meet it.
-pub spec fn leaves_at(contact: Contact, line: Arrow, ring: [Point]) -> Bool {
-  match contact {
-    :edge(edge) => leftness(line, edge.from) < 0 < leftness(line, edge.to)
-      and any i in 0..ring.size { edge_from(ring, i) == edge }
-    :corner(corner) => ring.has(corner) and leftness(line, corner) == 0 and every a in ring {
-      every b in ring { crossing.meets_line_by(line, corner, a, b) }
-    }
-  }
 }

@@ -1,8 +1,9 @@
-// The rules that take several calls to state. Each function makes the real calls, and is proved to
-// return true for every hull and every edit.
+// The rules that take several calls to state. Each function makes the real calls, and its claim is
+// proved for every hull and every edit.
 
 import json
 import ./hull { Change, Hull, Point, answers_as_fresh, is_hull_of_range }
+import ./places { Places }
 
 pub fn insert_is_reported(edit hull: Hull<Int>, key: Int, point: Point) -> Bool {
   claim result
@@ -10,6 +11,13 @@ pub fn insert_is_reported(edit hull: Hull<Int>, key: Int, point: Point) -> Bool 
   var corners = hull.corners()
   hull.insert(key, point).apply(edit corners)
   corners == hull.corners()
+}
+
+// A key that moves takes its new position before it gives up the old one.
+pub fn move_arrives_first(edit hull: Hull<Int>, key: Int, point: Point) {
+  claim before Places.vacate(_, _, _) { Places.occupy(point: point) called }
+
+  hull.insert(key, point)
 }
 
 pub fn removal_is_reported(edit hull: Hull<Int>, key: Int) -> Bool {

@@ -151,16 +151,3 @@ pub fn Zoom.crossing(self, from: Point, toward: Point) -> Crossing? fails NoDire
 
   Crossing { line: Arrow { from, to: toward }, entry, exit }
 }
-
-// The claims above are written in terms of these definitions, which are never compiled.
-
-// Whether this is one of the points that the hull is of.
-pub spec fn Zoom.has(self, point: Point) -> Bool {
-  @section is some(section) and section.tree().has(point)
-}
-
-spec fn Zoom.is_all_left_of(self, line: Arrow) -> Bool {
-  every point: Point {
-    if @has(point) { leftness(line, point) > 0 }
-  }
-}
