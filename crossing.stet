@@ -6,7 +6,7 @@
 part proofs/exits
 
 import big { Integer }
-import ./geometry { Arrow, Point, arrow, big_cross, cross, leftness }
+import ./geometry { Arrow, Point, arrow, big_cross, cross, is_all_left, leftness }
 import ./outline { chain_along, end_of, first_edge, has_edge_into, is_as_far_right, rightmost }
 import ./tree {
   Tree, View, corner_is_not_passed, crosses_are_related, edge_leaves_corner, turn_is_transitive,
@@ -94,12 +94,6 @@ pub spec fn meets_line_by(line: Arrow, mark: Point, a: Point, b: Point) -> Bool 
   }
 
   not (leftness(line, a) < 0 < leftness(line, b)) or leftness(arrow(a, b), mark) <= 0
-}
-
-pub spec fn is_all_left(tree: Tree, line: Arrow) -> Bool {
-  every point: Point {
-    if tree.has(point) { leftness(line, point) > 0 }
-  }
 }
 
 pub fn coordinates(contact: Contact, line: Arrow) -> (Fraction, Fraction) {

@@ -20,12 +20,6 @@ pub spec fn is_inside(point: Point, ring: [Point]) -> Bool {
   ring.size > 0 and every i in 0..ring.size { leftness(edge_from(ring, i), point) > 0 }
 }
 
-spec fn Hull.is_all_left_of(self, line: Arrow) -> Bool {
-  every key: K {
-    if @position_of(key) is some(point) { leftness(line, point) > 0 }
-  }
-}
-
 // Whether a line leaves a convex polygon at this place: across an edge that runs from its right to
 // its left, or at a corner that's the last of the polygon to meet it.
 pub spec fn leaves_at(contact: Contact, line: Arrow, ring: [Point]) -> Bool {
@@ -45,9 +39,20 @@ pub spec fn Zoom.has(self, point: Point) -> Bool {
   @section is some(section) and section.tree().has(point)
 }
 
-spec fn Zoom.is_all_left_of(self, line: Arrow) -> Bool {
-  every point: Point {
-    if @has(point) { leftness(line, point) > 0 }
+Zoom is PointSet {
+  spec fn all(self, holds: fn(Point) -> Bool) -> Bool {
+    every point: Point {
+      if @has(point) { holds(point) }
+    }
+  }
+}
+
+// A hull's points are its keys' positions.
+Hull<K: Key + Copy + Owned> is PointSet {
+  spec fn all(self, holds: fn(Point) -> Bool) -> Bool {
+    every key: K {
+      if @position_of(key) is some(point) { holds(point) }
+    }
   }
 }
 

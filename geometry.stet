@@ -44,6 +44,17 @@ pub spec fn allows(point: Point, edge: Arrow) -> Bool {
   leftness(edge, point) > 0 or (leftness(edge, point) == 0 and is_between)
 }
 
+// A tree, a hull or a zoom, as the points that it has.
+pub trait PointSet {
+  // Whether something holds of each of them.
+  spec all(self, holds: fn(Point) -> Bool) -> Bool
+}
+
+// Whether all the points are to the left of a line, and none is on it.
+pub spec fn is_all_left(points: any PointSet, line: Arrow) -> Bool {
+  points.all(point => leftness(line, point) > 0)
+}
+
 // The edge that leaves a polygon's corner.
 pub spec fn edge_from(corners: [Point], index: Int) -> Arrow {
   require 0 <= index < corners.size

@@ -14,7 +14,7 @@ must terminate
 
 import ./change
 import ./crossing { coordinates, divided, is_at, is_cut }
-import ./geometry { allows, are_distinct, arrow, edge_from, leftness }
+import ./geometry { PointSet, allows, are_distinct, arrow, edge_from, is_all_left, leftness }
 import ./outline
 import ./places { Places, forget, is_report }
 import ./tree { Section, Tree, section_of }
@@ -327,7 +327,7 @@ pub fn Hull.crossing(self, from: Point, toward: Point) -> Crossing? fails NoDire
   }
 
   // A line only misses if all the positions are on one side of it.
-  claim if succeeds and result is none { @is_all_left_of(line) or @is_all_left_of(backward) }
+  claim if succeeds and result is none { is_all_left(self, line) or is_all_left(self, backward) }
 
   claim never panics except ["deep recursion"]
   claim terminates

@@ -7,7 +7,8 @@
 part view, proofs/bridges, proofs/chains, proofs/edges, proofs/heights
 
 import ./geometry {
-  Arrow, Point, allows, are_distinct, arrow, cross, is_rising, leftness, meet_by, meeting_is_by,
+  Arrow, Point, PointSet, allows, are_distinct, arrow, cross, is_all_left, is_rising, leftness,
+  meet_by, meeting_is_by,
 }
 
 // A hull's boundary runs counterclockwise: along the lower chain from its least point to its
@@ -312,6 +313,14 @@ pub spec fn Tree.has(self, point: Point) -> Bool {
   match self {
     :leaf(only) => only == point
     :branch(branch) => branch.left.has(point) or branch.right.has(point)
+  }
+}
+
+pub Tree is PointSet {
+  spec fn all(self, holds: fn(Point) -> Bool) -> Bool {
+    every point: Point {
+      if @has(point) { holds(point) }
+    }
   }
 }
 

@@ -138,7 +138,7 @@ pub fn Zoom.crossing(self, from: Point, toward: Point) -> Crossing? fails NoDire
     }
   }
 
-  claim if succeeds and result is none { @is_all_left_of(line) or @is_all_left_of(backward) }
+  claim if succeeds and result is none { is_all_left(self, line) or is_all_left(self, backward) }
 
   claim never panics except ["deep recursion"]
   claim terminates

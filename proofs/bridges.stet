@@ -150,12 +150,6 @@ spec fn top_edge(chain: Chain, tree: Tree) -> Arrow {
   }
 }
 
-spec fn is_left_of(tree: Tree, edge: Arrow) -> Bool {
-  every point: Point {
-    if tree.has(point) { leftness(edge, point) > 0 }
-  }
-}
-
 proof fn near_second_is_covered(
   chain: Chain,
   first: Tree,
@@ -219,13 +213,13 @@ proof fn near_first_is_covered(
 ) {
   require first.is_sound(), are_separated(chain, first, split, second)
   claim if first is :branch(near)
-      and is_left_of(second, near.bridge(chain))
+      and is_all_left(second, near.bridge(chain))
       and is_bridge(bridge, near.second(chain), second) {
     is_bridge(bridge, first, second)
   }
 
   if first is :branch(near)
-      and is_left_of(second, near.bridge(chain))
+      and is_all_left(second, near.bridge(chain))
       and is_bridge(bridge, near.second(chain), second) {
     along_chain(chain, near)
     prove every q: Point {
@@ -245,13 +239,13 @@ proof fn far_second_is_covered(
 ) {
   require second.is_sound(), are_separated(chain, first, split, second)
   claim if second is :branch(far)
-      and is_left_of(first, far.bridge(chain))
+      and is_all_left(first, far.bridge(chain))
       and is_bridge(bridge, first, far.first(chain)) {
     is_bridge(bridge, first, second)
   }
 
   if second is :branch(far)
-      and is_left_of(first, far.bridge(chain))
+      and is_all_left(first, far.bridge(chain))
       and is_bridge(bridge, first, far.first(chain)) {
     along_chain(chain, far)
     prove every q: Point {
@@ -272,9 +266,9 @@ proof fn one_edge_is_kept(chain: Chain, first: Tree, split: Point, second: Tree)
   require leftness(u, v.from) > 0, leftness(v, u.to) > 0
 
   claim if meeting_is_by(u, v, split) == (chain == :lower) {
-    is_left_of(second, u)
+    is_all_left(second, u)
   } else {
-    is_left_of(first, v)
+    is_all_left(first, v)
   }
 
   if second is :branch(far) { along_chain(chain, far) }
