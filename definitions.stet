@@ -2,6 +2,53 @@
 
 part of hull
 
+// What the queries promise. `points` is a Hull or a Zoom, and `ring` is its corners.
+
+// Whether a ring goes counterclockwise from the least point, and lists no corner twice. Every point
+// has to be to the left of each edge, or on it. It's never in line beyond an edge's ends, so no
+// three corners are in line.
+spec fn is_outline(ring: [Point], points: any PointSet) -> Bool {
+  are_distinct(ring)
+    and geometry.is_in_order(ring)
+    and points.all(point => is_within(point, ring) and ring[0] <= point)
+}
+
+spec fn is_location(location: Location, point: Point, ring: [Point]) -> Bool {
+  (location != :outside) == is_within(point, ring)
+    and (location == :inside) == is_inside(point, ring)
+}
+
+// Whether the tangents touch corners, and are none just if the viewer isn't outside or the ring is
+// empty.
+spec fn are_corners_in_sight(tangents: Tangents?, viewer: Point, ring: [Point]) -> Bool {
+  (tangents is none) == (ring.is_empty() or is_within(viewer, ring))
+    and if tangents is some(seen) { ring.has(seen.left) and ring.has(seen.right) }
+}
+
+// Whether no point is beyond either tangent, or behind the corner that it touches.
+spec fn has_none_beyond(points: any PointSet, seen: Tangents, viewer: Point) -> Bool {
+  points.all(
+    point => allows(point, arrow(seen.left, viewer)) and allows(point, arrow(viewer, seen.right))
+  )
+}
+
+// Whether no point is farther than `farthest`, which may be none only if there are no points.
+spec fn has_none_farther(points: any PointSet, farthest: Point?, direction: Point) -> Bool {
+  points.all(point => farthest is some(corner) and is_as_far(corner, point, direction))
+}
+
+// Whether a line enters and leaves at these places. Where it enters, the reversed line leaves.
+spec fn is_crossing(found: Crossing, line: Arrow, ring: [Point]) -> Bool {
+  leaves_at(found.exit, line, ring) and leaves_at(found.entry, arrow(line.to, line.from), ring)
+}
+
+// Whether all the points are on one side of a line, and none is on it.
+spec fn is_on_one_side(points: any PointSet, line: Arrow) -> Bool {
+  is_all_left(points, line) or is_all_left(points, arrow(line.to, line.from))
+}
+
+// An importer's own claims may name these.
+
 // Whether a corner is farther in a direction than a point is, or else as far and no more to the
 // right.
 pub spec fn is_as_far(corner: Point, point: Point, direction: Point) -> Bool {
@@ -39,6 +86,8 @@ pub spec fn Zoom.has(self, point: Point) -> Bool {
   @section is some(section) and section.tree().has(point)
 }
 
+// These let one definition serve both a Zoom and a Hull.
+
 Zoom is PointSet {
   spec fn all(self, holds: fn(Point) -> Bool) -> Bool {
     every point: Point {
@@ -56,13 +105,17 @@ Hull<K: Key + Copy + Owned> is PointSet {
   }
 }
 
-// The rest say what a Hull's promises mean for its places and their tree. An importer can't name
-// them, but its proofs rest on them, as test/importer/promises.stet shows.
+// The rest say what the promises mean for the tree. An importer can't name them, but its proofs
+// rest on them, as test/importer/promises.stet shows.
 
 // Whether any key is at this point.
 spec fn Hull.has(self, point: Point) -> Bool { @places.keys.has(point) }
 
 spec fn Hull.has_corner(self, point: Point) -> Bool { @places.is_corner(point) }
+
+spec fn Zoom.has_corner(self, point: Point) -> Bool {
+  @section is some(section) and section.tree().is_corner(point)
+}
 
 // Whether two hulls have the same tree, which is all that a query reads.
 spec fn Hull.has_shape_of(self, other: Hull<K>) -> Bool {

@@ -236,23 +236,12 @@ pub fn Hull.keys_between(self, low: Int, high: Int) -> List<(K, Point)> {
 // The corners, counterclockwise from the leftmost, or the lower of the two leftmost. If all the
 // points are in line, these are just the ends.
 pub fn Hull.corners(self) -> List<Point> {
-  // Each corner is some key's position, and is listed once.
+  // Each is some key's position, and together they enclose all the others.
   claim every corner in result { not @keys_at(corner).is_empty() }
-  claim are_distinct(result)
+  claim is_outline(result, self)
 
-  // Every position is to the left of each edge, or on it. It's never in line beyond an edge's ends,
-  // so no three corners are in line.
-  claim every key: K {
-    if @position_of(key) is some(point) {
-      result.size > 0
-        and result[0] <= point
-        and every i in 0..result.size { allows(point, edge_from(result, i)) }
-    }
-  }
-
-  // They're the corners that the changes report, in the order that `Change.apply` gives.
+  // They're the corners that a change speaks of.
   claim every point: Point { result.has(point) == @has_corner(point) }
-  claim geometry.is_in_order(result)
 
   claim never panics except ["deep recursion"]
   claim terminates
@@ -262,9 +251,7 @@ pub fn Hull.corners(self) -> List<Point> {
 
 // Says whether a point is inside the hull, on its boundary or outside it.
 pub fn Hull.locate(self, point: Point) -> Location {
-  claim if @corners() returns ring {
-    (result != :outside) == is_within(point, ring) and (result == :inside) == is_inside(point, ring)
-  }
+  claim if @corners() returns ring { is_location(result, point, ring) }
 
   claim never panics except ["deep recursion"]
   claim terminates
@@ -275,19 +262,9 @@ pub fn Hull.locate(self, point: Point) -> Location {
 // The corners where the two tangents from an outside point touch the hull. Returns none if the
 // point isn't outside, or if the hull is empty.
 pub fn Hull.tangents(self, point: Point) -> Tangents? {
-  claim if @corners() returns ring {
-    (result is none) == (ring.is_empty() or is_within(point, ring))
-      and if result is some(seen) { ring.has(seen.left) and ring.has(seen.right) }
-  }
-
-  // No position is beyond either tangent, or behind the corner that it touches.
-  claim every key: K {
-    if result is some(seen) and @position_of(key) is some(position) {
-      allows(position, Arrow { from: seen.left, to: point })
-        and allows(position, Arrow { from: point, to: seen.right })
-    }
-  } by {
-    position_is_in_tree(self, key)  // This spares importers a long search for each type of key.
+  claim if @corners() returns ring { are_corners_in_sight(result, point, ring) }
+  claim if result is some(seen) { has_none_beyond(self, seen, point) } by {
+    positions_are_in_tree(self)  // This spares importers a long search for each type of key.
   }
 
   claim never panics except ["deep recursion"]
@@ -301,13 +278,7 @@ pub fn Hull.tangents(self, point: Point) -> Tangents? {
 pub fn Hull.farthest(self, direction: Point) -> Point? fails NoDirection {
   claim fails == (direction == Point { x: 0, y: 0 })
   claim if succeeds and result is some(corner) and @corners() returns ring { ring.has(corner) }
-  claim if succeeds {
-    every key: K {
-      if @position_of(key) is some(point) {
-        result is some(corner) and is_as_far(corner, point, direction)
-      }
-    }
-  }
+  claim if succeeds { has_none_farther(self, result, direction) }
 
   claim never panics except ["deep recursion"]
   claim terminates
@@ -319,15 +290,13 @@ pub fn Hull.farthest(self, direction: Point) -> Point? fails NoDirection {
 // first point toward the second. Returns none if it misses.
 pub fn Hull.crossing(self, from: Point, toward: Point) -> Crossing? fails NoDirection {
   spec line = Arrow { from, to: toward }
-  spec backward = Arrow { from: toward, to: from }
   claim fails == (from == toward)
   claim if succeeds and result is some(found) { found.given_line() == line }
   claim if succeeds and result is some(found) and @corners() returns ring {
-    leaves_at(found.exit, line, ring) and leaves_at(found.entry, backward, ring)
+    is_crossing(found, line, ring)
   }
 
-  // A line only misses if all the positions are on one side of it.
-  claim if succeeds and result is none { is_all_left(self, line) or is_all_left(self, backward) }
+  claim if succeeds and result is none { is_on_one_side(self, line) }
 
   claim never panics except ["deep recursion"]
   claim terminates

@@ -31,23 +31,9 @@ fn Hull.whole(self) -> Zoom {
 }
 
 pub fn Zoom.corners(self) -> List<Point> {
-  // Each corner is one of the points, and is listed once.
   claim every corner in result { @has(corner) }
-  claim are_distinct(result)
-
-  // Every point is to the left of each edge, or on it, and never in line beyond its ends.
-  claim every point: Point {
-    if @has(point) {
-      result.size > 0
-        and result[0] <= point
-        and every i in 0..result.size { allows(point, edge_from(result, i)) }
-    }
-  }
-
-  claim geometry.is_in_order(result)
-  claim every point: Point {
-    result.has(point) == (@section is some(section) and section.tree().is_corner(point))
-  }
+  claim is_outline(result, self)
+  claim every point: Point { result.has(point) == @has_corner(point) }
 
   claim never panics except ["deep recursion"]
   claim terminates
@@ -60,9 +46,7 @@ pub fn Zoom.corners(self) -> List<Point> {
 }
 
 pub fn Zoom.locate(self, point: Point) -> Location {
-  claim if @corners() returns ring {
-    (result != :outside) == is_within(point, ring) and (result == :inside) == is_inside(point, ring)
-  }
+  claim if @corners() returns ring { is_location(result, point, ring) }
 
   claim never panics except ["deep recursion"]
   claim terminates
@@ -75,17 +59,8 @@ pub fn Zoom.locate(self, point: Point) -> Location {
 }
 
 pub fn Zoom.tangents(self, point: Point) -> Tangents? {
-  claim if @corners() returns ring {
-    (result is none) == (ring.is_empty() or is_within(point, ring))
-      and if result is some(seen) { ring.has(seen.left) and ring.has(seen.right) }
-  }
-
-  claim every position: Point {
-    if result is some(seen) and @has(position) {
-      allows(position, Arrow { from: seen.left, to: point })
-        and allows(position, Arrow { from: point, to: seen.right })
-    }
-  }
+  claim if @corners() returns ring { are_corners_in_sight(result, point, ring) }
+  claim if result is some(seen) { has_none_beyond(self, seen, point) }
 
   claim never panics except ["deep recursion"]
   claim terminates
@@ -99,14 +74,8 @@ pub fn Zoom.tangents(self, point: Point) -> Tangents? {
 pub fn Zoom.farthest(self, direction: Point) -> Point? fails NoDirection {
   claim fails == (direction == Point { x: 0, y: 0 })
   claim if succeeds and result is some(corner) and @corners() returns ring { ring.has(corner) }
-  claim if succeeds {
-    every point: Point {
-      if @has(point) {
-        result is some(corner) and is_as_far(corner, point, direction)
-      }
-    }
-  } by {
-    if result is some(corner) { rightmost_is_farthest(corner, point, direction) }
+  claim if succeeds { has_none_farther(self, result, direction) } by {
+    if result is some(corner) { rightmost_is_farthest(corner, direction) }
   }
 
   claim never panics except ["deep recursion"]
@@ -125,20 +94,19 @@ pub fn Zoom.farthest(self, direction: Point) -> Point? fails NoDirection {
 
 pub fn Zoom.crossing(self, from: Point, toward: Point) -> Crossing? fails NoDirection {
   spec line = Arrow { from, to: toward }
-  spec backward = Arrow { from: toward, to: from }
   claim fails == (from == toward)
   claim if succeeds and result is some(found) { found.given_line() == line }
   claim if succeeds and result is some(found) and @corners() returns ring {
-    leaves_at(found.exit, line, ring) and leaves_at(found.entry, backward, ring)
+    is_crossing(found, line, ring)
   } by {
     // The lemma spares importers a long search.
     if succeeds and result is some(found) {
       exit_is_on_ring(self, line, found.exit)
-      exit_is_on_ring(self, backward, found.entry)
+      exit_is_on_ring(self, arrow(toward, from), found.entry)
     }
   }
 
-  claim if succeeds and result is none { is_all_left(self, line) or is_all_left(self, backward) }
+  claim if succeeds and result is none { is_on_one_side(self, line) }
 
   claim never panics except ["deep recursion"]
   claim terminates

@@ -42,7 +42,7 @@ internal proof fn answers_as_fresh(
     prove every place: Point { zoom.has(place) == whole.has(place) } by {
       if hull.keys_at(place) returns keys and keys.first() is some(key) {
         prove hull.position_of(key) == place
-        position_is_in_tree(fresh, key)
+        positions_are_in_tree(fresh)
       }
 
       if fresh.places.keys.get(place) is some(keys) and keys.keys().first() is some(key) {
@@ -134,13 +134,25 @@ proof fn crossings_agree(a: Zoom, b: Zoom, from: Point, toward: Point) {
     x == y
   }
 
+  // If the line meets either hull, it meets both.
+  line = Arrow { from, to: toward }
+  prove is_on_one_side(a, line) == is_on_one_side(b, line)
+  if a.crossing(from, toward) returns some(x) { exit_is_no_miss(a, line, x.exit) }
+  if b.crossing(from, toward) returns some(y) { exit_is_no_miss(b, line, y.exit) }
+
   if a.corners() returns ring
       and b.corners() returns same
       and ring == same
       and a.crossing(from, toward) returns some(x)
       and b.crossing(from, toward) returns some(y) {
-    exit_is_unique(a, Arrow { from, to: toward }, x.exit, y.exit)
+    exit_is_unique(a, line, x.exit, y.exit)
     exit_is_unique(a, Arrow { from: toward, to: from }, x.entry, y.entry)
+  }
+}
+
+proof fn exit_is_no_miss(zoom: Zoom, line: Arrow, exit: Contact) {
+  claim if zoom.corners() returns ring and leaves_at(exit, line, ring) {
+    not is_on_one_side(zoom, line)
   }
 }
 
