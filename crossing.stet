@@ -1,7 +1,6 @@
-// Where a line crosses the hull.
+// Finds where a line crosses the hull, and works out those places as exact fractions.
 //
-// search.stet says why the searches are `inline`. That doesn't help a function that has a
-// `proved require` and makes a type with a claim, so none makes a Crossing or a Fraction.
+// The searches are `inline` for importers' releases, and not for speed (IMPORTERS.md, rule 1).
 
 part proofs/exits
 
@@ -68,7 +67,7 @@ inline fn exit_of(view: any View, line: Arrow, right: Point, left: Point) -> Con
     first
   }
 
-  // The claims rule this panic out, but they aren't used for a `never` in generic code.
+  // The claims rule this panic out, but a `never` would stop a release (IMPORTERS.md, rule 4).
   reaching = found else panic("the boundary goes from one side of the line to the other")
   proof if leftness(line, reaching.to) == 0 { leaves_at_edge_end(tree, line, reaching) }
   if line.side_of(reaching.to) == 0 { :corner(reaching.to) } else { :edge(reaching) }
@@ -165,6 +164,7 @@ fn whole_number(n: Int) -> Fraction {
 }
 
 fn reduced(numerator: Integer, denominator: Integer) -> Fraction {
+  // This makes a Fraction, so a `proved require` would stop a release (IMPORTERS.md, rule 2).
   require denominator.sign() > 0
   claim result.is_ratio(numerator.value(), denominator.value())
 

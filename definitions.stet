@@ -106,7 +106,7 @@ Hull<K: Key + Copy + Owned> is PointSet {
 }
 
 // The rest say what the promises mean for the tree. An importer can't name them, but its proofs
-// rest on them, as test/importer/promises.stet shows.
+// rest on them (IMPORTERS.md, rule 6).
 
 // Whether any key is at this point.
 spec fn Hull.has(self, point: Point) -> Bool { @places.keys.has(point) }

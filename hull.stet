@@ -39,6 +39,8 @@ pub data Removal<K: Key + Copy + Owned> { keys: List<(K, Point)>, change: Change
 
 // Where a line first meets the hull, and where it last does. A line that grazes a corner has that
 // as both, and one that runs along an edge has the edge's two corners.
+//
+// This isn't in crossing.stet, since `Zoom.crossing` has to make it (IMPORTERS.md, rule 2).
 pub type Crossing { line: Arrow, pub readonly entry: Contact, pub readonly exit: Contact }
   claim is_cut(@entry, @line) and is_cut(@exit, @line)
 

@@ -138,7 +138,7 @@ fn corners_between(view: any View, start: Point, end: Point) -> List<Point> {
 fn push_corners(view: any View, chain: Chain, start: Point, end: Point, edit found: List<Point>) {
   spec tree = view.tree()
 
-  // As a `proved require`, this would stop the release of an importer that says `must terminate`.
+  // As a `proved require`, this would stop a release (IMPORTERS.md, rule 3).
   spec applies = is_stretch(tree, chain, start, end)
   decreases tree.depth()
   spec is_fresh = are_distinct(old found) and has_none_of(old found, tree, chain, start, end)

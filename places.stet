@@ -59,7 +59,7 @@ pub fn Places.keys_between(self, low: Int, high: Int) -> List<(K, Point)> {
       }
     }
 
-    // The claims rule this panic out, as they do the one in `vacate`.
+    // The claims rule this panic out, but an index would stop a release (IMPORTERS.md, rule 4).
     keys = @keys.get(point) else panic("a point in the tree has keys")
     listed.extend(paired(keys, point))
   }
@@ -120,8 +120,7 @@ pub fn Places.vacate(edit self, point: Point, key: K) -> Change {
     }
   }
 
-  // The claims rule this panic out. An index or a `never` would stop an importer's release, which
-  // checks the guards in generic code again, and without the claims.
+  // The claims rule this panic out, but an index would stop a release (IMPORTERS.md, rule 4).
   edit keys = @keys.get(point) else panic("a key's position is occupied")
   keys.swap_remove(key)
   if not keys.is_empty() { return Change {} }

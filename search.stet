@@ -1,8 +1,6 @@
 // Searches the hull's boundary, each time in a few descents of the tree.
 //
-// `inline` isn't here for speed. An importer's claim may name a query that the program never calls.
-// If one of its functions has a `proved require` and calls another that has one, the release then
-// refuses that claim, unless the caller is `inline`. test/importers-claims.sh tries each query.
+// The searches are `inline` for importers' releases, and not for speed (IMPORTERS.md, rule 1).
 
 part of outline
 

@@ -268,7 +268,7 @@ fn find_bridge<V: View>(chain: Chain, near: V, split: Point, far: V) -> Arrow {
   spec first = near.tree()
   spec second = far.tree()
 
-  // As a `proved require`, this would stop the release of an importer that says `must terminate`.
+  // As a `proved require`, this would stop a release (IMPORTERS.md, rule 3).
   spec applies =
     first.is_sound() and second.is_sound() and are_separated(chain, first, split, second)
   decreases first.depth() + second.depth()

@@ -168,7 +168,7 @@ proof fn edge_is_out_of_sight(edge: Arrow, left: Point, viewer: Point, right: Po
 
   crosses_are_related(edge, to_viewer, to_left, to_right)
 
-  // Without this lemma the search is long, and fails in a program that imports the package.
+  // The lemma spares importers a long search.
   mean_is_positive(
     cross(edge, to_viewer),
     cross(to_left, to_right),

@@ -1,6 +1,7 @@
 # What the scripts test/importers-*.sh share. They release programs that import the package, each in
 # a new project, as its users would. Those releases check the generic code again, and don't get
 # this folder's proofs/found/, so they can fail where the package's own passes.
+# IMPORTERS.md says what each script catches.
 set -eu
 
 package=$PWD
