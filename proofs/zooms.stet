@@ -138,6 +138,8 @@ proof fn crossings_agree(a: Zoom, b: Zoom, from: Point, toward: Point) {
   line = Arrow { from, to: toward }
   prove is_on_one_side(a, line) == is_on_one_side(b, line)
   if a.crossing(from, toward) returns some(x) { exit_is_no_miss(a, line, x.exit) }
+
+  // It may be the other hull that it meets.
   if b.crossing(from, toward) returns some(y) { exit_is_no_miss(b, line, y.exit) }
 
   if a.corners() returns ring
