@@ -52,3 +52,9 @@ promises.stet.
   `remove` and `corners`, a program couldn't prove that the changes of two inserts add up.
 - **Where.** The claims in hull.stet and zoom.stet, and their words in definitions.stet.
 - **Caught by** test/importers-promises.sh.
+
+## 7. Write a new private helper as a function, and not as a method of a public type
+- **Why.** An importer may give a `Hull` a method through a trait of its own. If we add a private method
+  of the same name, its calls stop compiling.
+- **Where.** `is_occupied` and the definitions after it in definitions.stet.
+- **Caught by** test/importers-promises.sh, but only for the name `has`.

@@ -106,20 +106,24 @@ Hull<K: Key + Copy + Owned> is PointSet {
 }
 
 // The rest say what the promises mean for the tree. An importer can't name them, but its proofs
-// rest on them (IMPORTERS.md, rule 6).
+// rest on them (IMPORTERS.md, rule 6). They aren't methods, because of rule 7.
 
 // Whether any key is at this point.
-spec fn Hull.has(self, point: Point) -> Bool { @places.keys.has(point) }
+spec fn is_occupied<K: Key + Copy + Owned>(hull: Hull<K>, point: Point) -> Bool {
+  hull.places.keys.has(point)
+}
 
-spec fn Hull.has_corner(self, point: Point) -> Bool { @places.is_corner(point) }
+spec fn is_hull_corner<K: Key + Copy + Owned>(hull: Hull<K>, point: Point) -> Bool {
+  hull.places.is_corner(point)
+}
 
-spec fn Zoom.has_corner(self, point: Point) -> Bool {
-  @section is some(section) and section.tree().is_corner(point)
+spec fn is_zoom_corner(zoom: Zoom, point: Point) -> Bool {
+  zoom.section is some(section) and section.tree().is_corner(point)
 }
 
 // Whether two hulls have the same tree, which is all that a query reads.
-spec fn Hull.has_shape_of(self, other: Hull<K>) -> Bool {
-  identical(@places.tree, other.places.tree)
+spec fn have_same_shape<K: Key + Copy + Owned>(a: Hull<K>, b: Hull<K>) -> Bool {
+  identical(a.places.tree, b.places.tree)
 }
 
 // Whether a change lists just the corners that differ between two hulls, each of them once.

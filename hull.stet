@@ -91,8 +91,10 @@ pub fn Hull.insert(edit self, key: K, point: Point) -> ignorable Change {
   }
 
   // A key that joins another changes no corner, unless it has left one with no keys.
-  claim if (old self).has(point) and not result.is_empty() {
-    (old self).position_of(key) is some(left) and result.hidden.has(left) and not @has(left)
+  claim if is_occupied(old self, point) and not result.is_empty() {
+    (old self).position_of(key) is some(left)
+      and result.hidden.has(left)
+      and not is_occupied(self, left)
   }
 
   claim never panics except ["deep recursion"]
@@ -125,7 +127,9 @@ pub fn Hull.remove(edit self, key: K) -> ignorable Change? {
   }
 
   // If the position stays, so does the answer to every query.
-  claim if (old self).position_of(key) is some(point) and @has(point) { @has_shape_of(old self) }
+  claim if (old self).position_of(key) is some(point) and is_occupied(self, point) {
+    have_same_shape(self, old self)
+  }
 
   claim never panics except ["deep recursion"]
   claim terminates
@@ -243,7 +247,7 @@ pub fn Hull.corners(self) -> List<Point> {
   claim is_outline(result, self)
 
   // They're the corners that a change speaks of.
-  claim every point: Point { result.has(point) == @has_corner(point) }
+  claim every point: Point { result.has(point) == is_hull_corner(self, point) }
 
   claim never panics except ["deep recursion"]
   claim terminates

@@ -33,7 +33,7 @@ fn Hull.whole(self) -> Zoom {
 pub fn Zoom.corners(self) -> List<Point> {
   claim every corner in result { @has(corner) }
   claim is_outline(result, self)
-  claim every point: Point { result.has(point) == @has_corner(point) }
+  claim every point: Point { result.has(point) == is_zoom_corner(self, point) }
 
   claim never panics except ["deep recursion"]
   claim terminates

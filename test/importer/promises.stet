@@ -177,6 +177,13 @@ fn zoom_crossing(zoom: Zoom, from: Point, toward: Point) -> Crossing? {
   zoom.crossing(from, toward)
 }
 
+// A private method of the package's with this name would stop the call in `main` from compiling.
+trait Region { has(self, point: Point) -> Bool }
+
+Hull<K: Key + Copy + Owned> is Region {
+  fn has(self, point: Point) -> Bool { @locate(point) != :outside }
+}
+
 // A release proves only the claims of what's called. The points are random, so that the proofs
 // can't use their values.
 fn main() {
@@ -191,6 +198,7 @@ fn main() {
   _ = parting_keeps_location(edit points, key, other, a)
   _ = renaming_is_quiet(edit points, key, other)
 
+  _ = points.has(a)
   _ = corners(points)
   _ = surrounds(points, a)
   _ = left_tangent(points, a)
